@@ -1,0 +1,3 @@
+# A Summer Chasing Sprites
+
+A terminal game about photographing the red flashes above thunderstorms. SPEC.md describes it.

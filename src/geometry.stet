@@ -1,0 +1,99 @@
+// Places and directions on a flat plain, in whole kilometers, so that the rules of sight are exact.
+
+// Weather drifts off the map, but never this far.
+pub type Km = Int where -5000 <= it <= 5000
+
+pub data Point { east: Km, south: Km }
+
+// The way from one point to another.
+pub data Offset { east: Span, south: Span }
+pub type Span = Int where -10_000 <= it <= 10_000
+
+pub fn Point.to(self, other: Point) -> Offset {
+  Offset { east: other.east - @east, south: other.south - @south }
+}
+
+pub fn Point.moved(self, by: Offset) -> Point {
+  Point { east: @east + by.east, south: @south + by.south }
+}
+
+pub fn Offset.dot(self, other: Offset) -> Int { @east * other.east + @south * other.south }
+pub fn Offset.cross(self, other: Offset) -> Int { @east * other.south - @south * other.east }
+pub fn Offset.length_squared(self) -> Int { @east * @east + @south * @south }
+
+// The length, rounded down.
+pub fn Offset.km(self) -> Int { @length_squared().isqrt() }
+
+// The angle between two directions, from 0 to 180 degrees, rounded to the nearest.
+pub fn Offset.degrees_from(self, other: Offset) -> Int {
+  whole_degrees(F64(@cross(other).abs()).atan2(F64(@dot(other))))
+}
+
+// Degrees clockwise from north, from 0 to 359.
+pub fn Offset.bearing(self) -> Int { whole_degrees(F64(@east).atan2(F64(-@south))).floor_mod(360) }
+
+fn whole_degrees(radians: F64) -> Int {
+  radians.to_degrees().round().to_int(-180, 180) else panic("atan2 is within half a turn")
+}
+
+pub table Compass | label: Str | east_step: Int | south_step: Int {
+  north           | "N"        | 0              | -1
+  north_east      | "NE"       | 1              | -1
+  east            | "E"        | 1              | 0
+  south_east      | "SE"       | 1              | 1
+  south           | "S"        | 0              | 1
+  south_west      | "SW"       | -1             | 1
+  west            | "W"        | -1             | 0
+  north_west      | "NW"       | -1             | -1
+}
+
+// The nearest of the eight points of the compass. 0.41421 is the tangent of 22.5 degrees.
+pub fn Offset.compass(self) -> Compass {
+  if @south.abs() * 100_000 < @east.abs() * 41_421 {
+    return if @east > 0 { :east } else { :west }
+  }
+
+  if @east.abs() * 100_000 < @south.abs() * 41_421 {
+    return if @south > 0 { :south } else { :north }
+  }
+
+  if @south > 0 {
+    return if @east > 0 { :south_east } else { :south_west }
+  }
+
+  if @east > 0 { :north_east } else { :north_west }
+}
+
+pub const columns = 24
+pub const rows = 16
+pub const square_km = 40
+
+pub type Column = Int where 0 <= it < columns
+pub type Row = Int where 0 <= it < rows
+
+// A square of the map, which the player names by a letter and a number, from A1 to X16.
+pub data Square { column: Column, row: Row }
+
+pub fn Square.center(self) -> Point {
+  Point { east: @column * square_km + square_km / 2, south: @row * square_km + square_km / 2 }
+}
+
+pub fn Square.at(column: Int, row: Int) -> Square? {
+  Square { column: try Column.of(column), row: try Row.of(row) }
+}
+
+// Returns none if the point is off the map.
+pub fn Point.square(self) -> Square? {
+  Square.at(@east.floor_div(square_km), @south.floor_div(square_km))
+}
+
+pub fn column_letter(column: Column) -> Char { Char(u8('A' + column)) }
+
+pub fn Square.label(self) -> Text { "{column_letter(@column)}{@row + 1}" }
+
+pub fn Square.parse(word: Str) -> Square? {
+  letter = (try word.get(0)).lower_ascii()
+  if not letter.is_letter() { return none }
+  row = try u8.of(try word.bytes[1..].parse_digits(10))
+  Square.at(Int(letter) - 'a', Int(row) - 1)
+}

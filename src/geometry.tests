@@ -1,0 +1,34 @@
+test "a square's label and its center both lead back to it" (square: Square) {
+  expect Square.parse(square.label()) == square
+  expect square.center().square() == square
+}
+
+expect Square.parse("k7") == Square { column: 10, row: 6 }
+expect Square.parse("X16") == Square { column: 23, row: 15 }
+
+test "words that aren't squares" {
+  word = each("", "k", "7", "y1", "a0", "a17", "a-1", "a+1", "é1", "a99999999999999999999")
+  expect Square.parse(word) is none
+}
+
+expect Point { east: -1, south: 0 }.square() is none
+expect Point { east: 0, south: 640 }.square() is none
+expect Offset { east: -300, south: 400 }.km() == 500
+
+test "the compass agrees with the bearing" {
+  for east in -200..=200 by 7 {
+    for south in -200..=200 by 7 {
+      way = Offset { east, south }
+      gap = (way.bearing() - 45 * Int(way.compass())).floor_mod(360)
+      expect gap <= 23 or gap >= 337
+    }
+  }
+}
+
+test "each point of the compass steps its own way" {
+  point = each(Compass.all)
+  way = Offset { east: point.east_step, south: point.south_step }
+  expect way.compass() == point
+  expect way.bearing() == 45 * Int(point)
+  expect way.degrees_from(Offset { east: 0, south: -5 }) == 45 * min(Int(point), 8 - Int(point))
+}

@@ -1,0 +1,1 @@
+fn main() { Console.print("A SUMMER CHASING SPRITES") }
