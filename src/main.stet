@@ -1,1 +1,6 @@
-fn main() { Console.print("A SUMMER CHASING SPRITES") }
+import ./chart { Chart }
+
+fn main() {
+  Console.print("A SUMMER CHASING SPRITES")
+  for line in Chart().lines() { Console.print(line) }
+}
