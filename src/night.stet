@@ -1,0 +1,138 @@
+// Plays out a night: what each crew made of each flash, and what the pairs are worth.
+import ./camera { Obstacle }
+import ./crew { Itinerary }
+import ./geometry { Offset }
+import ./weather { Flash, Sky, Weather }
+
+pub type Outcome = captured | missed(Obstacle) | driving | asleep
+
+// How far apart two views of a flash are. The wider they are, the better they show its shape.
+pub table Spread | least_degrees: u8 | multiplier: u8 {
+  narrow         | 0                 | 0
+  fair           | 20                | 1
+  wide           | 60                | 2
+}
+
+pub data Pair { degrees: Int, spread: Spread }
+
+// A line of the morning log. Both outcomes are about this one flash, so pictures of two flashes
+// can't be paired, even if they were taken in the same minute.
+pub data Entry { flash: Flash, outcomes: [Outcome; 2], pair: Pair? }
+
+pub fn Entry.points(self) -> u16 {
+  pair = @pair else return 0
+  u16(@flash.sprite.points) * pair.spread.multiplier
+}
+
+pub fn total_points(log: [Entry]) -> Size { log.sum(entry => Int(entry.points())) }
+
+pub spec fn photographs(trip: Itinerary, flash: Flash, sky: Sky) -> Bool {
+  trip.watch is some(watch)
+    and watch.hours.from <= flash.minute < watch.hours.until
+    and camera.records(watch.camera, flash, sky)
+}
+
+// The log has a line for each of the night's flashes, and for nothing else.
+pub spec fn is_true_log(log: [Entry], trips: [Itinerary; 2], weather: Weather) -> Bool {
+  log.size == weather.flashes.size and every i in 0..log.size {
+    is_true_entry(log[i], trips, weather.flashes[i], weather.sky)
+  }
+}
+
+spec fn is_true_entry(entry: Entry, trips: [Itinerary; 2], flash: Flash, sky: Sky) -> Bool {
+  entry.flash == flash
+    and is_true_outcome(entry.outcomes[0], trips[0], flash, sky)
+    and is_true_outcome(entry.outcomes[1], trips[1], flash, sky)
+    and (entry.pair is not none)
+      == (photographs(trips[0], flash, sky) and photographs(trips[1], flash, sky))
+    and if entry.pair is some(pair) {
+      is_true_spread(pair.spread, view(trips[0], flash), view(trips[1], flash))
+    }
+}
+
+spec fn is_true_outcome(outcome: Outcome, trip: Itinerary, flash: Flash, sky: Sky) -> Bool {
+  is_watching = trip.watch is some(watch) and watch.hours.from <= flash.minute < watch.hours.until
+  (outcome is :captured) == photographs(trip, flash, sky) and match outcome {
+    :captured => true
+    :missed(obstacle) => is_watching
+      and trip.watch is some(watch)
+      and camera.is_true_reason(obstacle, watch.camera, flash, sky)
+    :driving => not is_watching and flash.minute < trip.arrives
+    :asleep => not is_watching and flash.minute >= trip.arrives
+  }
+}
+
+spec fn is_true_spread(spread: Spread, a: Offset, b: Offset) -> Bool {
+  across = (a.east * b.south - a.south * b.east).abs() * 1_000_000
+  along = a.east * b.east + a.south * b.south
+  match spread {
+    :narrow => across < along * tangent_of_fair or across == along == 0
+    :fair => along * tangent_of_fair <= across < along * tangent_of_wide
+    :wide => across >= along * tangent_of_wide and not (across == along == 0)
+  }
+}
+
+pub fn observe(trips: [Itinerary; 2], weather: Weather) -> List<Entry> {
+  claim is_true_log(result, trips, weather)
+
+  // Two crews in one town have the same view, and one crew has no second view, so neither earns.
+  claim if trips[0].town == trips[1].town or trips[0].watch is none or trips[1].watch is none {
+    every entry in result { entry.points() == 0 }
+  }
+
+  weather.flashes.map(flash => witness(trips, flash, weather.sky))
+}
+
+pub fn witness(trips: [Itinerary; 2], flash: Flash, sky: Sky) -> Entry {
+  claim is_true_entry(result, trips, flash, sky)
+  claim if trips[0].town == trips[1].town { result.points() == 0 }
+
+  outcomes = [outcome(trips[0], flash, sky), outcome(trips[1], flash, sky)]
+  if outcomes[0] != :captured or outcomes[1] != :captured {
+    return Entry { flash, outcomes, pair: none }
+  }
+
+  first = view(trips[0], flash)
+  second = view(trips[1], flash)
+  Entry {
+    flash,
+    outcomes,
+    pair: Pair { degrees: first.degrees_from(second), spread: spread(first, second) },
+  }
+}
+
+fn outcome(trip: Itinerary, flash: Flash, sky: Sky) -> Outcome {
+  claim is_true_outcome(result, trip, flash, sky)
+
+  if trip.watch is some(watch) and watch.hours.from <= flash.minute < watch.hours.until {
+    return if watch.camera.obstacle(flash, sky) is some(obstacle) {
+      :missed(obstacle)
+    } else {
+      :captured
+    }
+  }
+
+  if flash.minute < trip.arrives { :driving } else { :asleep }
+}
+
+fn view(trip: Itinerary, flash: Flash) -> Offset { trip.town.square().center().to(flash.place) }
+
+// These are in millionths, for 19.5 and 59.5 degrees, since the log rounds to the nearest degree.
+const tangent_of_fair = 354_119
+const tangent_of_wide = 1_697_663
+
+fn spread(first: Offset, second: Offset) -> Spread {
+  claim is_true_spread(result, first, second)
+  claim if first == second { result == :narrow }
+
+  across = first.cross(second).abs() * 1_000_000
+  along = first.dot(second)
+  if across == 0 and along >= 0 { return :narrow }
+  if across >= along * tangent_of_wide {
+    :wide
+  } else if across >= along * tangent_of_fair {
+    :fair
+  } else {
+    :narrow
+  }
+}
