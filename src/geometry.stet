@@ -87,6 +87,13 @@ pub fn Point.square(self) -> Square? {
   Square.at(@east.floor_div(square_km), @south.floor_div(square_km))
 }
 
+pub fn Point.nearest_on_map(self) -> Point {
+  Point {
+    east: @east.clamp(0, columns * square_km - 1),
+    south: @south.clamp(0, rows * square_km - 1),
+  }
+}
+
 pub fn column_letter(column: Column) -> Char { Char(u8('A' + column)) }
 
 pub fn Square.label(self) -> Text { "{column_letter(@column)}{@row + 1}" }
