@@ -1,0 +1,157 @@
+// The state of a game. The weather is private to this module, and a night's comes out only in the
+// morning after it.
+import ./crew { Crew, Itinerary, Name, Orders }
+import ./forecast { Forecaster, Forecasts, Record }
+import ./grants { Review }
+import ./night { Entry }
+import ./summer
+import ./weather { Sky, Weather }
+
+// What's known once a night is over.
+pub data Morning { trips: [Itinerary; 2], sky: Sky, log: List<Entry> }
+
+pub type Expedition {
+  weather: List<Weather>,
+  forecasts: List<Forecasts>,
+  pub readonly fuel: Size,
+  pub readonly crews: [Crew; 2],
+  pub readonly orders: [Orders; 2],
+  pub readonly trips: [Itinerary; 2],  // the plan for tonight
+  pub readonly mornings: List<Morning> = [],
+  pub readonly reviews: List<Review> = [],
+}
+  // Nothing that the player does changes any night's weather, or its forecasts.
+  claim every method {
+    identical(@weather, old @weather) and identical(@forecasts, old @forecasts)
+  }
+
+  // The plan is what the orders come to, and there's fuel and sleep enough for it.
+  claim @crews[0].itinerary(@orders[0]) == @trips[0]
+    and @crews[1].itinerary(@orders[1]) == @trips[1]
+  claim @trips[0].liters + @trips[1].liters <= @fuel
+  claim @trips[0].sleep_spent <= @crews[0].sleep and @trips[1].sleep_spent <= @crews[1].sleep
+
+pub type Refusal = too_tired(Name) | too_little_fuel(needed: Size)
+
+pub fn Expedition.new(seed: u32) -> Expedition {
+  weather = summer.make_weather(seed)
+  forecasts = forecast.forecast_summer(seed, weather.map(night => night.sky))
+  crews = [
+    Crew { town: :fossil, sleep: crew.most_sleep },
+    Crew { town: :nolan, sleep: crew.most_sleep },
+  ]
+  orders = stay_in_bed(crews)
+  Expedition {
+    weather,
+    forecasts,
+    fuel: grants.first_grant_liters,
+    crews,
+    orders,
+    trips: plan(crews, orders) catch _ { panic("staying put is free") },
+  }
+}
+
+fn stay_in_bed(crews: [Crew; 2]) -> [Orders; 2] {
+  [Orders { town: crews[0].town }, Orders { town: crews[1].town }]
+}
+
+fn plan(crews: [Crew; 2], orders: [Orders; 2]) -> [Itinerary; 2] {
+  first = crews[0].itinerary(orders[0]) else fail Refusal.too_tired(:ada)
+  second = crews[1].itinerary(orders[1]) else fail Refusal.too_tired(:ben)
+  [first, second]
+}
+
+// The number of nights that have passed, so the first day is 0.
+pub fn Expedition.day(self) -> Size { @mornings.size }
+
+pub fn Expedition.missed_grants(self) -> Size { @reviews.count(review => not review.is_passed()) }
+
+pub fn Expedition.is_over(self) -> Bool {
+  @day() >= summer.nights or @missed_grants() > grants.misses_allowed
+}
+
+pub fn Expedition.tonight(self) -> Forecasts { @forecasts[@day()] }
+
+// The Bureau's forecast for tomorrow night, or none on the summer's last day.
+pub fn Expedition.outlook(self) -> Sky? { (try @forecasts.get(@day() + 1))[Int(Forecaster.bureau)] }
+
+pub fn Expedition.record(self, forecaster: Forecaster) -> Record {
+  var record = Record {}
+  for day, morning in @mornings { record.add(@forecasts[day][Int(forecaster)], morning.sky) }
+  record
+}
+
+// The points since the last review.
+pub fn Expedition.week_points(self) -> Size {
+  points_of(@mornings.last_items(@day() % summer.nights_a_week))
+}
+
+pub fn points_of(mornings: [Morning]) -> Size {
+  mornings.sum(morning => night.total_points(morning.log))
+}
+
+// Replaces tonight's orders. Nothing is spent until the night passes.
+pub fn Expedition.give_orders(edit self, orders: [Orders; 2]) {
+  claim if fails { identical(self, old self) }
+  claim if succeeds {
+    identical(self, Expedition { ..old self, orders, trips: @trips })
+  }
+
+  claim succeeds
+    == ((old @crews)[0].itinerary(orders[0]) is some(first)
+      and (old @crews)[1].itinerary(orders[1]) is some(second)
+      and first.liters + second.liters <= old @fuel)
+
+  trips = plan(@crews, orders)
+  needed = trips[0].liters + trips[1].liters
+  if needed > @fuel { fail Refusal.too_little_fuel(needed) }
+  @orders = orders
+  @trips = trips
+}
+
+pub fn Expedition.pass_night(edit self) {
+  require not @is_over()
+
+  // The morning's log is the truth about the planned trips, in the weather fixed for that night.
+  claim @mornings.size == old @mornings.size + 1
+    and identical(@mornings[..old @day()], old @mornings[..])
+  claim night.is_true_log(@mornings[old @day()].log, old @trips, (old @weather)[old @day()])
+
+  // The night costs just what its plan said.
+  claim every i in 0..2 {
+    @crews[i].town == (old @trips)[i].town
+      and @crews[i].sleep == min((old @crews)[i].sleep - (old @trips)[i].sleep_spent + 360, 720)
+  }
+
+  // Fuel comes only from the review of each seventh night, which counts just that week's points.
+  spec fuel_left = (old @fuel) - (old @trips)[0].liters - (old @trips)[1].liters
+  claim if @day() % 7 == 0 {
+    review = Review { week: @day() / 7 - 1, points: points_of(@mornings[@day() - 7..]) }
+    @reviews == old @reviews + [review] and @fuel == fuel_left + review.liters()
+  } else {
+    @reviews == old @reviews and @fuel == fuel_left
+  }
+
+  tonight = @weather[@day()]
+  morning = Morning { trips: @trips, sky: tonight.sky, log: night.observe(@trips, tonight) }
+  crews = [@crews[0].after(@trips[0]), @crews[1].after(@trips[1])]
+  orders = stay_in_bed(crews)
+  trips = plan(crews, orders) catch _ { panic("staying put is free") }
+
+  @fuel -= @trips[0].liters + @trips[1].liters
+  @crews = crews
+  @orders = orders
+  @trips = trips
+  @mornings.push(morning)
+
+  nights = @mornings.size
+  if nights % summer.nights_a_week == 0 {
+    review = Review {
+      week: nights / summer.nights_a_week - 1,
+      points: points_of(@mornings[nights - summer.nights_a_week..]),
+    }
+
+    @fuel += review.liters()
+    @reviews.push(review)
+  }
+}
