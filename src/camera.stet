@@ -38,7 +38,7 @@ pub fn Camera.obstacle(self, flash: Flash, sky: Sky) -> Obstacle? {
   here = @place()
   way = here.to(flash.place)
   for storm in sky.storms {
-    if is_overhead(storm.anvil, here, flash.minute) {
+    if storm.anvil.covers(here, flash.minute) {
       prove is_in_cloud_at(
         way,
         here.to(storm.anvil.center_at(flash.minute)),
@@ -72,11 +72,6 @@ fn is_within_width(lens: Lens, aim: Offset, way: Offset) -> Bool {
 
 pub fn is_behind_hills(town: Town, way: Offset) -> Bool {
   town.skyline(way.compass()).hides_beyond_km is some(limit) and way.km() > limit
-}
-
-fn is_overhead(cloud: Cloud, here: Point, minute: Minute) -> Bool {
-  center = here.to(cloud.center_at(minute))
-  center.length_squared() <= Int(cloud.radius_km) * cloud.radius_km
 }
 
 pub fn is_behind_cloud(sky: Sky, here: Point, place: Point, minute: Minute) -> Bool {

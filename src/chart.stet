@@ -46,6 +46,23 @@ fn Chart.draw_road(edit self, from: Town, to: Town) {
 
 pub fn Chart.mark(edit self, square: Square, cell: Str) { @cells[square.row][square.column] = cell }
 
+pub fn Chart.mark_crews(edit self, ada: Town, ben: Town) {
+  @mark(ada.square(), "[A]")
+  @mark(ben.square(), if ada == ben { "A+B" } else { "[B]" })
+}
+
+// Fills in around a road or a hill, which still shows in the middle. Towns are left alone.
+pub fn Chart.shade(edit self, shading: Char, is_covered: fn(Square) -> Bool) {
+  for row in 0..geometry.rows {
+    for column in 0..geometry.columns {
+      square = Square { column, row }
+      if not is_covered(square) or Town.all.any(town => town.square() == square) { continue }
+      middle = Char(@cells[row][column][1])
+      @mark(square, "{shading}{if middle is ' ' | ':' { shading } else { middle }}{shading}")
+    }
+  }
+}
+
 pub fn Chart.lines(self) -> List<Text> {
   var heading = "  "
   for column in 0..geometry.columns { heading += "  {geometry.column_letter(column)}" }

@@ -1,4 +1,3 @@
-import ./atlas { Town }
 import ./crew { Hours }
 import ./geometry { Square }
 

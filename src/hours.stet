@@ -2,6 +2,7 @@
 
 pub const dusk = 0
 pub const dawn = 8 * 60
+pub const halfway = 4 * 60  // 01:00, which is the time that maps of cloud are drawn for
 
 pub type Minute = Int where dusk <= it <= dawn
 
@@ -16,6 +17,8 @@ pub fn at_hour(hour: u8) -> Minute? {
   if hour > 24 { return none }
   Minute.of((Int(hour) - 21).floor_mod(24) * 60)
 }
+
+pub fn span(from: Int, until: Int) -> Text { "{clock(from)}-{clock(until)}" }
 
 pub fn duration(minutes: Int) -> Text { "{minutes / 60}h{(minutes % 60).zero_pad(2)}" }
 

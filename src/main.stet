@@ -1,6 +1,7 @@
-import ./chart { Chart }
+import ./briefing
+import ./expedition { Expedition }
 
 fn main() {
   Console.print("A SUMMER CHASING SPRITES")
-  for line in Chart().lines() { Console.print(line) }
+  Console.print(briefing.briefing(Expedition(1)).text())
 }

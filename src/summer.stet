@@ -59,7 +59,7 @@ fn make_night(edit rng: Rng, focus: Point, strengths: [Strength], moon: Moon) ->
     center = anywhere(edit rng)
     banks.push(Cloud {
       center,
-      as_of: hours.dawn / 2,
+      as_of: hours.halfway,
       drift: wind,
       radius_km: u8(rng.between(50, 100)),
     })

@@ -16,6 +16,10 @@ pub fn Cloud.center_at(self, minute: Minute) -> Point {
   @center.moved(Offset { east: @drift.east * elapsed / 60, south: @drift.south * elapsed / 60 })
 }
 
+pub fn Cloud.covers(self, point: Point, minute: Minute) -> Bool {
+  point.to(@center_at(minute)).length_squared() <= Int(@radius_km) * @radius_km
+}
+
 pub table Strength | sprites_an_hour: Int | anvil_km: u8 {
   weak             | 1                    | 60
   strong           | 2                    | 75
