@@ -22,7 +22,7 @@ pub table Obstacle | text: Str {
   hills            | "behind hills"
   cloud            | "behind cloud"
   too_far          | "too far"
-  moonlight        | "lost in moonlight"
+  moonlight        | "moonlight"
 }
 
 pub fn Camera.place(self) -> Point { @town.square().center() }

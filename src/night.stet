@@ -6,6 +6,15 @@ import ./weather { Flash, Sky, Weather }
 
 pub type Outcome = captured | missed(Obstacle) | driving | asleep
 
+pub fn Outcome.text(self) -> Str {
+  match self {
+    :captured => "CAPTURED"
+    :missed(obstacle) => obstacle.text
+    :driving => "on the road"
+    :asleep => "asleep"
+  }
+}
+
 // How far apart two views of a flash are. The wider they are, the better they show its shape.
 pub table Spread | least_degrees: u8 | multiplier: u8 {
   narrow         | 0                 | 0
