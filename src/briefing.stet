@@ -163,7 +163,7 @@ pub fn track_records(game: Expedition) -> Page {
   page.add_table(rows)
   page.blank()
   page.say(
-    "A hit is within {forecast.hit_km} km. Distances are averages over the hits, and a square is {geometry.square_km} km."
+    "A hit is within {forecast.hit_km} km. Distances are averages. A square is {geometry.square_km} km."
   )
   page
 }

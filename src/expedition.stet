@@ -21,15 +21,17 @@ pub type Expedition {
   pub readonly reviews: List<Review> = [],
 }
   // Nothing that the player does changes any night's weather, or its forecasts.
-  claim every method {
-    identical(@weather, old @weather) and identical(@forecasts, old @forecasts)
-  }
+  claim every method { has_same_weather(self, old self) }
 
   // The plan is what the orders come to, and there's fuel and sleep enough for it.
   claim @crews[0].itinerary(@orders[0]) == @trips[0]
     and @crews[1].itinerary(@orders[1]) == @trips[1]
   claim @trips[0].liters + @trips[1].liters <= @fuel
   claim @trips[0].sleep_spent <= @crews[0].sleep and @trips[1].sleep_spent <= @crews[1].sleep
+
+pub spec fn has_same_weather(a: Expedition, b: Expedition) -> Bool {
+  identical(a.weather, b.weather) and identical(a.forecasts, b.forecasts)
+}
 
 pub type Refusal = too_tired(Name) | too_little_fuel(needed: Size)
 
@@ -110,7 +112,7 @@ pub fn Expedition.give_orders(edit self, orders: [Orders; 2]) {
 }
 
 pub fn Expedition.pass_night(edit self) {
-  require not @is_over()
+  proved require not @is_over()
 
   // The morning's log is the truth about the planned trips, in the weather fixed for that night.
   claim @mornings.size == old @mornings.size + 1

@@ -120,7 +120,7 @@ fn add_preview(edit page: Page, trips: [Itinerary; 2], forecasts: Forecasts) {
   if rows.size == 1 {
     page.say("Nobody forecasts a storm tonight.")
   } else {
-    page.say("The share of carrot sprites that you'd catch, if each forecast storm came true:")
+    page.say("If a forecast is right, the carrot sprites you'd catch (and why not the rest):")
     page.add_table(rows)
   }
 }

@@ -1,0 +1,94 @@
+// The conversation with the player: a line comes in, and a page goes out.
+import ./briefing
+import ./command { Change }
+import ./crew { Name }
+import ./expedition { Expedition }
+import ./logbook
+import ./manual
+import ./page { Page }
+import ./planning
+
+pub type Session { seed: u32, pub readonly game: Expedition, has_quit: Bool = false }
+
+pub fn Session.new(seed: u32) -> Session { Session { seed, game: Expedition(seed) } }
+
+pub fn Session.is_over(self) -> Bool { @has_quit or @game.is_over() }
+
+pub fn Session.opening(self) -> Page {
+  var page = Page {}
+  page.add_text(manual.welcome)
+  page.blank()
+  page.add_lines(@afternoon().lines)
+  page
+}
+
+pub fn Session.respond(edit self, line: Str) -> Page {
+  proved require not @is_over()
+
+  // No line of input changes the weather, or swaps in a game with other weather.
+  claim expedition.has_same_weather(@game, old @game)
+
+  typed = command.parse(line) catch mistake { return Page.of(mistake.text) }
+  match typed {
+    :briefing => @afternoon()
+    :forecast_map(forecaster) => briefing.forecast_map(@game, forecaster)
+    :scout(square) => planning.scout(@game, square)
+    :order(names, change) => order(edit @game, names, change)
+    :plan => planning.plan(@game)
+    :go => go(edit @game, @seed)
+    :log => logbook.morning_log(@game)
+    :last_map => logbook.last_night_map(@game)
+    :record => briefing.track_records(@game)
+    :help => Page { lines: manual.help.lines().map(row => row) }
+    :rules => manual.rules()
+    :quit => {
+      @has_quit = true
+      logbook.epilogue(@game, @seed)
+    }
+  }
+}
+
+fn Session.afternoon(self) -> Page {
+  var page = briefing.briefing(@game)
+  page.say("Next: scout SQUARE, ada TOWN SQUARE, ben TOWN SQUARE, and then go. Or help.")
+  page
+}
+
+fn order(edit game: Expedition, names: [Name], change: Change) -> Page {
+  var orders = copy game.orders
+  for name in names {
+    edit theirs = orders[Int(name)]
+    theirs = change.applied_to(theirs, game.crews[Int(name)].town)
+    if theirs.aim == theirs.town.square() {
+      return Page.of(
+        "{name.title} would be standing in the square that the camera points at. Sprites show only from far away, so pick another town or square."
+      )
+    }
+  }
+
+  game.give_orders(orders) catch refusal {
+    return Page.of(match refusal {
+      :too_tired(name) =>
+        "{name.title} hasn't enough sleep for that drive. The orders stay as they were."
+      :too_little_fuel(needed) => "Tonight's drives would burn {needed} L, and you have {game.fuel} L. The orders stay as they were."
+    })
+  }
+
+  planning.plan(game)
+}
+
+fn go(edit game: Expedition, seed: u32) -> Page {
+  proved require not game.is_over()
+
+  game.pass_night()
+  var page = logbook.morning_log(game)
+  page.blank()
+  if game.is_over() {
+    page.add_lines(logbook.epilogue(game, seed).lines)
+  } else {
+    briefing.add_status(edit page, game)
+    page.say("Press Enter for today's forecasts, or type map last to see what happened.")
+  }
+
+  page
+}

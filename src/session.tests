@@ -1,0 +1,69 @@
+fn reply(lines: [Str]) -> Text {
+  var session = Session(1), last = ""
+  for line in lines { last = session.respond(line).text().replace("\n     ", " ") }
+  last
+}
+
+test "orders add up, and both gives them to each crew" {
+  plan = reply(["ada kiowa", "ben otis long", "both s7 23-03"])
+  expect plan.contains(
+    "Kiowa, arriving at 18:53, and watches S7 through the wide lens, 23:00-03:00"
+  )
+  expect plan.contains("Otis, arriving at 19:14, and watches S7 through the long lens, 23:00-03:00")
+  expect plan.contains("This burns 37 L")
+}
+
+test "a refused order says why, and changes nothing for either crew" {
+  (line, reason) = each(
+    ("both l12", "Ben would be standing"),
+    ("both kiowa s7 03-23", "Hours run forward"),
+    ("both tipton 7", "Hours run forward"),
+    ("ada nowhere", "An order is made of"),
+  )
+
+  expect reply(["ada s7", line]).starts_with(reason)
+  expect reply(["ada s7", line, "plan"]) == reply(["ada s7"])
+}
+
+test "a drive is refused without the sleep or the fuel for it" {
+  expect reply(["ada alder a9", "go", "ada pawnee"]).starts_with("Ada hasn't enough sleep")
+  expect reply(["both alder", "go", "go", "both fossil"]).starts_with("Tonight's drives would burn")
+}
+
+test "there's no log before the first night" {
+  expect reply([each("log", "map last")]) == "No night has passed yet."
+}
+
+test "studying and changing one's mind don't change the night" {
+  direct = reply(["ada kiowa s7", "ben otis s7", "go"])
+  study = ["map 1", "scout a1", "both jasper b2 long", "record", "both rest", "rules", "help", ""]
+  expect reply(study[..] + ["ada kiowa s7", "ben otis s7", "go"]) == direct
+}
+
+table Line | text: Str {
+  go       | "go"
+  briefing | ""
+  model    | "map model"
+  last     | "map last"
+  log      | "log"
+  record   | "record"
+  scout    | "scout x16"
+  far      | "ada dunning p8 long"
+  near     | "ben jasper"
+  aim      | "both p8 22-04"
+  rest     | "both rest"
+  rules    | "rules"
+  help     | "help"
+}
+
+type Lines = List<Line> where it.size <= 40
+
+test "every reply is plain lines that fit the terminal" (seed: u32, lines: Lines, noise: Text) {
+  var session = Session(seed)
+  for line in lines.map(each => each.text) + [noise[..]] {
+    if session.is_over() { break }
+    page = session.respond(line)
+    expect not page.lines.is_empty()
+    expect page.lines.all(row => row.size <= 80 and row.bytes.all(byte => byte is ' '..='~'))
+  }
+}
