@@ -9,10 +9,10 @@ pub const misses_allowed = 1
 pub type Week = Int where 0 <= it < summer.weeks
 
 pub table target(week: Week) -> u8 {
-  0 => 20
-  1 => 30
-  2 => 40
-  3 => 50
+  0 => 15
+  1 => 25
+  2 => 35
+  3 => 45
 }
 
 pub data Review { week: Week, points: Size }
@@ -27,6 +27,6 @@ pub fn Review.liters(self) -> Size {
   if @is_passed() and @week < summer.weeks - 1 { base_liters + liters_a_point * @points } else { 0 }
 }
 
-expect Review { week: 0, points: 19 }.liters() == 0
-expect Review { week: 0, points: 20 }.liters() == 170
-expect Review { week: 3, points: 50 }.is_passed()
+expect Review { week: 0, points: 14 }.liters() == 0
+expect Review { week: 0, points: 15 }.liters() == 165
+expect Review { week: 3, points: 45 }.is_passed()
