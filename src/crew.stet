@@ -55,8 +55,9 @@ pub fn Crew.itinerary(self, orders: Orders) -> Itinerary? {
   // Every minute of driving and watching is paid for, and nobody watches from the road.
   claim if result is some(trip) {
     driving = trip.arrives - departure
-    trip.km * 60 <= driving * 90 and match trip.watch {
+    trip.km * 60 <= driving * 90 < trip.km * 60 + 90 and match trip.watch {
       none => trip.sleep_spent == driving
+        and (orders.aim is none or trip.arrives >= orders.hours.until or driving == @sleep)
       some(watch) => trip.sleep_spent == driving + watch.hours.until - watch.hours.from
         and max(trip.arrives, orders.hours.from) == watch.hours.from
         and (watch.hours.until == orders.hours.until or trip.sleep_spent == @sleep)

@@ -88,7 +88,15 @@ pub fn Expedition.week_points(self) -> Size {
   points_of(@mornings.last_items(@day() % summer.nights_a_week))
 }
 
+spec fn has_a_good_pair(mornings: [Morning]) -> Bool {
+  any morning in mornings {
+    any entry in morning.log { entry.is_from_two_angles() }
+  }
+}
+
 pub fn points_of(mornings: [Morning]) -> Size {
+  claim if result > 0 { has_a_good_pair(mornings) }
+
   mornings.sum(morning => night.total_points(morning.log))
 }
 
@@ -133,6 +141,9 @@ pub fn Expedition.pass_night(edit self) {
   } else {
     @reviews == old @reviews and @fuel == fuel_left
   }
+
+  // Nobody is paid for a week without a pair from different angles.
+  claim if @fuel > fuel_left { has_a_good_pair(@mornings.last_items(7)) }
 
   tonight = @weather[@day()]
   morning = Morning { trips: @trips, sky: tonight.sky, log: night.observe(@trips, tonight) }

@@ -29,11 +29,21 @@ pub data Pair { degrees: Int, spread: Spread }
 pub data Entry { flash: Flash, outcomes: [Outcome; 2], pair: Pair? }
 
 pub fn Entry.points(self) -> u16 {
+  claim (result > 0) == @is_from_two_angles()
+
   pair = @pair else return 0
   u16(@flash.sprite.points) * pair.spread.multiplier
 }
 
-pub fn total_points(log: [Entry]) -> Size { log.sum(entry => Int(entry.points())) }
+pub spec fn Entry.is_from_two_angles(self) -> Bool {
+  @pair is some(pair) and pair.spread != :narrow
+}
+
+pub fn total_points(log: [Entry]) -> Size {
+  claim (result > 0) == any entry in log { entry.is_from_two_angles() }
+
+  log.sum(entry => Int(entry.points()))
+}
 
 pub spec fn photographs(trip: Itinerary, flash: Flash, sky: Sky) -> Bool {
   trip.watch is some(watch)
