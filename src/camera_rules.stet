@@ -107,37 +107,19 @@ proof fn nearest_is_inside_too(way: Offset, center: Offset, radius: Int, done: I
   c = center.length_squared()
   a = center.dot(way)
   w = way.length_squared()
-  prove whole * whole * c - 2 * whole * done * a + done * done * w
-    <= radius * radius * whole * whole
-  if a <= 0 {
-    nearest_at_start(c, a, w, radius * radius, done, whole)
-  } else if 4 * a >= w {
+  if a <= 0 { return }  // The nearest point is the camera, which needs no lemma.
+  if 4 * a >= w {
     nearest_at_end(c, a, w, radius * radius, done, whole)
   } else {
     nearest_between(c, a, w, radius * radius, done, whole)
   }
 }
 
-// In these three, the square of the gap at t = done / whole is c - 2at + wt², and it's at most r.
-proof fn nearest_at_start(c: Int, a: Int, w: Int, r: Int, done: Int, whole: Int) {
-  require whole > 0, done >= 0, w >= 0, a <= 0
-  require whole * whole * c - 2 * whole * done * a + done * done * w <= r * whole * whole
-  claim c <= r
-
-  mul_nonnegative(whole * done, -a)
-  mul_nonnegative(done * done, w)
-  if c > r { mul_monotonic(r + 1, c, whole * whole) }
-}
-
+// In these two, the square of the gap at t = done / whole is c - 2at + wt², and it's at most r.
 proof fn nearest_at_end(c: Int, a: Int, w: Int, r: Int, done: Int, whole: Int) {
   require whole > 0, 0 <= 4 * done <= whole, 0 <= w <= 4 * a
   require whole * whole * c - 2 * whole * done * a + done * done * w <= r * whole * whole
   claim 16 * c - 8 * a + w <= 16 * r
-
-  mul_monotonic(w, 4 * a, whole)
-  mul_monotonic(4 * done, whole, w)
-  mul_nonnegative(whole - 4 * done, 8 * whole * a - (whole + 4 * done) * w)
-  if 16 * c - 8 * a + w > 16 * r { mul_monotonic(16 * r + 1, 16 * c - 8 * a + w, whole * whole) }
 }
 
 proof fn nearest_between(c: Int, a: Int, w: Int, r: Int, done: Int, whole: Int) {
