@@ -34,6 +34,9 @@ pub fn make_weather(seed: u32) -> List<Weather> {
   for _ in 0..weeks {
     var week = copy storms_of_a_week
     rng.shuffle(edit week)
+
+    // A game shouldn't open with nothing to chase.
+    if summer.is_empty() and week[0].is_empty() { week.swap(0, 3) }
     for strengths in week {
       focus = step_in_storm_country(edit rng, focus, 80, 260)
       moon = Moon { age: (first_moon + summer.size) % moon.cycle_days }

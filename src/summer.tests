@@ -28,3 +28,7 @@ test "the moon is a day older each night" (seed: u32) {
   ages = make_weather(seed).map(night => night.sky.moon.age)
   for night in 1..ages.size { expect ages[night] == (ages[night - 1] + 1) % 30 }
 }
+
+test "the first night has sprites" {
+  expect not make_weather(u32(each(0..50)))[0].flashes.is_empty()
+}
