@@ -13,3 +13,23 @@
 5. Only pairs from different angles earn a grant.
 6. I never spend fuel or sleep that I don't have, and a night costs just what its plan said.
 7. The morning log accounts for every flash, and the reason that it gives for a miss is true.
+
+## Other rules
+The game's `rules` command (src/manual.stet) gives the numbers for lenses, range, cloud, hills, the
+moon, fuel, sleep, pairs and grants. These aren't there:
+- Each week has the same seven kinds of night in a shuffled order, and one of them has no storm.
+  The first night of a game always has one.
+- A night's main storm forms 80 to 260 km from the last one's.
+- Every forecaster is right about the wind and the moon, and none overlooks a strong or severe storm.
+- Tomorrow's outlook is the strongest storm in the Bureau's forecast for tomorrow.
+- The main map shows cloud where two or more forecasts agree on it at 01:00.
+- Plans and scouting use only the forecasts, never the real weather.
+- Orders last for one night. A crew without a square to watch rests.
+- A drive without enough sleep is refused, but a watch just ends when the sleep runs out.
+- A camera can't be pointed at the square that it stands in.
+- If an order for both crews is refused for one, it changes neither.
+- The log lists every flash, even those that nobody was awake for. Where a miss has several causes,
+  it gives the first of: under the storm, out of frame, too close, hills, cloud, too far, moonlight.
+- The angle of a pair is measured at the flash, to the nearest degree. Opposite sides count as wide.
+- The fourth grant is for next summer, so it brings no fuel.
+- The end of the input is the same as `quit`.
