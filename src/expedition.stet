@@ -72,14 +72,38 @@ pub fn Expedition.is_over(self) -> Bool {
   @day() >= summer.nights or @missed_grants() > grants.misses_allowed
 }
 
-pub fn Expedition.tonight(self) -> Forecasts { @forecasts[@day()] }
+pub fn Expedition.tonight(self) -> Forecasts {
+  claim result == @forecasts[@mornings.size]
+
+  @forecasts[@day()]
+}
 
 // The Bureau's forecast for tomorrow night, or none on the summer's last day.
-pub fn Expedition.outlook(self) -> Sky? { (try @forecasts.get(@day() + 1))[Int(Forecaster.bureau)] }
+pub fn Expedition.outlook(self) -> Sky? {
+  claim (result is none) == (@mornings.size + 1 >= @forecasts.size)
+  claim if result is some(sky) { sky == @forecasts[@mornings.size + 1][0] }
+
+  (try @forecasts.get(@day() + 1))[Int(Forecaster.bureau)]
+}
 
 pub fn Expedition.record(self, forecaster: Forecaster) -> Record {
+  // It counts the storms of the nights that have passed, and no others.
+  claim result.errors.size + result.surprises == @mornings.sum(morning => morning.sky.storms.size)
+
+  track_record(forecaster, @forecasts, @mornings)
+}
+
+fn track_record(forecaster: Forecaster, forecasts: [Forecasts], mornings: [Morning]) -> Record {
+  claim result.errors.size + result.surprises == mornings.sum(morning => morning.sky.storms.size)
+
   var record = Record {}
-  for day, morning in @mornings { record.add(@forecasts[day][Int(forecaster)], morning.sky) }
+  for day, morning in mornings {
+    invariant record.errors.size + record.surprises
+      == mornings[..day].sum(past => past.sky.storms.size)
+
+    record.add(forecasts[day][Int(forecaster)], morning.sky)
+  }
+
   record
 }
 

@@ -64,3 +64,22 @@ test "two weeks in bed earn nothing, and end the expedition" {
   expect game.day() == 14 and game.fuel == grants.first_grant_liters
   expect game.reviews == [Review { week: 0, points: 0 }, Review { week: 1, points: 0 }]
 }
+
+test "every afternoon of a summer has its seed's forecasts, and records of past nights only" (
+  seed: u32,
+) {
+  skies = summer.make_weather(seed).map(night => night.sky)
+  forecasts = forecast.forecast_summer(seed, skies)
+  var game = Expedition(seed), records = List.filled(3, Record {})
+  for day in 0..28 {
+    expect game.tonight() == forecasts[day]
+    expect game.outlook() == forecasts.get(day + 1).map(tomorrow => tomorrow[0])
+    for index, forecaster in Forecaster.all {
+      expect game.record(forecaster) == records[index]
+      records[index].add(forecasts[day][index], skies[day])
+    }
+
+    game.reviews.clear()  // The foundation forgives these idle crews, so that they see every day.
+    game.pass_night()
+  }
+}

@@ -140,8 +140,16 @@ pub data Record {
 }
 
 pub fn Record.add(edit self, forecast: Sky, truth: Sky) {
+  // Each real storm is a hit or a surprise, and each forecast one is a hit or a false alarm.
+  claim @errors.size + @surprises == (old @errors).size + (old @surprises) + truth.storms.size
+  claim @errors.size + @false_alarms
+    == (old @errors).size + (old @false_alarms) + forecast.storms.size
+
   var unclaimed = forecast.storms.map(storm => storm.anvil.center)
-  for storm in truth.storms {
+  for done, storm in truth.storms {
+    invariant @errors.size + @surprises == (old @errors).size + (old @surprises) + done
+    invariant @errors.size + unclaimed.size == (old @errors).size + forecast.storms.size
+
     real = storm.anvil.center
     if unclaimed.find_min_by(guess => guess.to(real).km()) is some(nearest)
         and unclaimed[nearest].to(real).km() <= hit_km {
