@@ -3,3 +3,7 @@ stet 55 sha384:26ddffcae810c9e652173bd82c143449b901fbec22662ef3d37be99e9c436ea6b
 // The game uses no files, hosts or other programs.
 limits src/main.stet
   may run nothing
+
+  // The pages can't remake the weather from the seed, or play a night on a copy to see it early.
+  only src/expedition may use src/summer.make_weather, src/forecast.forecast_summer
+  only src/session may use src/expedition.Expedition.new, src/expedition.Expedition.pass_night

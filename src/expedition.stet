@@ -33,6 +33,21 @@ pub spec fn has_same_weather(a: Expedition, b: Expedition) -> Bool {
   identical(a.weather, b.weather) and identical(a.forecasts, b.forecasts)
 }
 
+// The two games may have any real weather, and are otherwise the same.
+pub spec fn differ_only_in_weather(a: Expedition, b: Expedition) -> Bool {
+  identical(a.forecasts, b.forecasts)
+    and a.fuel == b.fuel
+    and a.crews == b.crews
+    and a.orders == b.orders
+    and a.trips == b.trips
+    and identical(a.mornings, b.mornings)
+    and identical(a.reviews, b.reviews)
+}
+
+pub spec fn has_same_tonight(a: Expedition, b: Expedition) -> Bool {
+  identical(a.weather.get(a.mornings.size), b.weather.get(b.mornings.size))
+}
+
 pub type Refusal = too_tired(Name) | too_little_fuel(needed: Size)
 
 pub fn Expedition.new(seed: u32) -> Expedition {

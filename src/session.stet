@@ -1,8 +1,11 @@
 // The conversation with the player: a line comes in, and a page goes out.
+part session_rules
+
 import ./briefing
-import ./command { Change }
-import ./crew { Name }
+import ./command { Change, Command }
+import ./crew { Crew, Name, Orders }
 import ./expedition { Expedition }
+import ./forecast { Forecaster }
 import ./logbook
 import ./manual
 import ./page { Page }
@@ -28,7 +31,19 @@ pub fn Session.respond(edit self, line: Str) -> Page {
   // No line of input changes the weather, or swaps in a game with other weather.
   claim expedition.has_same_weather(@game, old @game)
 
+  // The reply to a command is what obeying it once gives, so session_rules.stet covers it.
+  claim Session.obey.calls.size <= 1
+  claim if command.parse(line) returns typed {
+    last Session.obey(_, obeyed) returned page and obeyed == typed and result == page
+  }
+
   typed = command.parse(line) catch mistake { return Page.of(mistake.text) }
+  @obey(typed)
+}
+
+fn Session.obey(edit self, typed: Command) -> Page {
+  proved require not @is_over()
+
   match typed {
     :briefing => @afternoon()
     :forecast_map(forecaster) => briefing.forecast_map(@game, forecaster)
@@ -55,15 +70,10 @@ fn Session.afternoon(self) -> Page {
 }
 
 fn order(edit game: Expedition, names: [Name], change: Change) -> Page {
-  var orders = copy game.orders
-  for name in names {
-    edit theirs = orders[Int(name)]
-    theirs = change.applied_to(theirs, game.crews[Int(name)].town)
-    if theirs.aim == theirs.town.square() {
-      return Page.of(
-        "{name.title} would be standing in the square that the camera points at. Sprites show only from far away, so pick another town or square."
-      )
-    }
+  orders = changed_orders(game.orders, game.crews, names, change) catch mistake {
+    return Page.of(
+      "{mistake.name.title} would be standing in the square that the camera points at. Sprites show only from far away, so pick another town or square."
+    )
   }
 
   game.give_orders(orders) catch refusal {
@@ -77,10 +87,32 @@ fn order(edit game: Expedition, names: [Name], change: Change) -> Page {
   planning.plan(game)
 }
 
+type AimsAtOwnSquare { name: Name }
+
+fn changed_orders(
+  before: [Orders; 2],
+  crews: [Crew; 2],
+  names: [Name],
+  change: Change,
+) -> [Orders; 2] {
+  var orders = copy before
+  for name in names {
+    edit theirs = orders[Int(name)]
+    theirs = change.applied_to(theirs, crews[Int(name)].town)
+    if theirs.aim == theirs.town.square() { fail AimsAtOwnSquare { name } }
+  }
+
+  orders
+}
+
 fn go(edit game: Expedition, seed: u32) -> Page {
   proved require not game.is_over()
 
   game.pass_night()
+  morning(game, seed)
+}
+
+fn morning(game: Expedition, seed: u32) -> Page {
   var page = logbook.morning_log(game)
   page.blank()
   if game.is_over() {
