@@ -124,6 +124,8 @@ fn track_record(forecaster: Forecaster, forecasts: [Forecasts], mornings: [Morni
 
 // The points since the last review.
 pub fn Expedition.week_points(self) -> Size {
+  claim result == points_of(@mornings[7 * (@mornings.size / 7)..])
+
   points_of(@mornings.last_items(@day() % summer.nights_a_week))
 }
 

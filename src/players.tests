@@ -25,7 +25,9 @@ pub fn choose(style: Style, game: Expedition) -> [Orders; 2]? {
   )
 
   aim = try target.anvil.center.square()
-  hours = Hours { from: target.starts, until: target.ends }
+
+  // A person can type only whole hours.
+  hours = Hours { from: target.starts / 60 * 60, until: target.ends.round_up(60) }
   match style {
     :tourist => {
       nearest = Town.all.sorted_by(town => town.square().center().to(aim.center()).km())
