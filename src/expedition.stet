@@ -51,6 +51,10 @@ pub spec fn has_same_tonight(a: Expedition, b: Expedition) -> Bool {
 pub type Refusal = too_tired(Name) | too_little_fuel(needed: Size)
 
 pub fn Expedition.new(seed: u32) -> Expedition {
+  // The whole summer is made before the first order, from the seed alone.
+  claim result.weather == summer.make_weather(seed)
+  claim result.mornings.is_empty() and result.reviews.is_empty() and result.fuel == 220
+
   weather = summer.make_weather(seed)
   forecasts = forecast.forecast_summer(seed, weather.map(night => night.sky))
   crews = [
@@ -84,6 +88,11 @@ pub fn Expedition.day(self) -> Size { @mornings.size }
 pub fn Expedition.missed_grants(self) -> Size { @reviews.count(review => not review.is_passed()) }
 
 pub fn Expedition.is_over(self) -> Bool {
+  // It ends after 28 nights or a second missed grant, and no sooner.
+  claim result
+    == (@mornings.size >= 28
+      or @reviews.count(review => review.points < 15 + 10 * review.week) >= 2)
+
   @day() >= summer.nights or @missed_grants() > grants.misses_allowed
 }
 
@@ -137,6 +146,7 @@ spec fn has_a_good_pair(mornings: [Morning]) -> Bool {
 
 pub fn points_of(mornings: [Morning]) -> Size {
   claim if result > 0 { has_a_good_pair(mornings) }
+  claim result == mornings.sum(morning => morning.log.sum(entry => entry.worth()))
 
   mornings.sum(morning => night.total_points(morning.log))
 }
@@ -167,6 +177,13 @@ pub fn Expedition.pass_night(edit self) {
   claim @mornings.size == old @mornings.size + 1
     and identical(@mornings[..old @day()], old @mornings[..])
   claim night.is_true_log(@mornings[old @day()].log, old @trips, (old @weather)[old @day()])
+  claim @mornings[old @day()].trips == old @trips
+    and @mornings[old @day()].sky == (old @weather)[old @day()].sky
+
+  // Orders last for one night, and a crew without any stays in bed where it is.
+  claim every i in 0..2 {
+    @orders[i] == (Orders { town: @crews[i].town }) and @trips[i].watch is none
+  }
 
   // The night costs just what its plan said.
   claim every i in 0..2 {

@@ -17,12 +17,17 @@ pub table target(week: Week) -> u8 {
 
 pub data Review { week: Week, points: Size }
 
-pub fn Review.is_passed(self) -> Bool { @points >= target(@week) }
+pub fn Review.is_passed(self) -> Bool {
+  claim result == (@points >= 15 + 10 * @week)
+
+  @points >= target(@week)
+}
 
 // The last grant is for next summer, so it brings no fuel.
 pub fn Review.liters(self) -> Size {
   claim (result > 0) == (@points >= target(@week) and @week < 3)
   claim if @points == 0 { result == 0 }
+  claim if result > 0 { result == 150 + @points }
 
   if @is_passed() and @week < summer.weeks - 1 { base_liters + liters_a_point * @points } else { 0 }
 }

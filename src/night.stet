@@ -30,9 +30,25 @@ pub data Entry { flash: Flash, outcomes: [Outcome; 2], pair: Pair? }
 
 pub fn Entry.points(self) -> u16 {
   claim (result > 0) == @is_from_two_angles()
+  claim result == @worth()
 
   pair = @pair else return 0
   u16(@flash.sprite.points) * pair.spread.multiplier
+}
+
+pub spec fn Entry.worth(self) -> Int {
+  pair = @pair else return 0
+  single = match @flash.sprite {
+    :wisp | :column => 1
+    :carrot => 2
+    :jellyfish => 4
+  }
+
+  match pair.spread {
+    :narrow => 0
+    :fair => single
+    :wide => 2 * single
+  }
 }
 
 pub spec fn Entry.is_from_two_angles(self) -> Bool {
@@ -41,6 +57,7 @@ pub spec fn Entry.is_from_two_angles(self) -> Bool {
 
 pub fn total_points(log: [Entry]) -> Size {
   claim (result > 0) == any entry in log { entry.is_from_two_angles() }
+  claim result == log.sum(entry => entry.worth())
 
   log.sum(entry => Int(entry.points()))
 }

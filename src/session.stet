@@ -37,12 +37,27 @@ pub fn Session.respond(edit self, line: Str) -> Page {
     last Session.obey(_, obeyed) returned page and obeyed == typed and result == page
   }
 
+  // A line that isn't understood changes nothing.
+  claim if command.parse(line) fails { identical(self, old self) }
+
   typed = command.parse(line) catch mistake { return Page.of(mistake.text) }
   @obey(typed)
 }
 
 fn Session.obey(edit self, typed: Command) -> Page {
   proved require not @is_over()
+
+  // `go` passes just one night, under the orders that were given. Nothing else costs anything, and
+  // only an order changes the plan.
+  claim match typed {
+    :go => @game.day() == (old @game).day() + 1
+      and @game.mornings[(old @game).day()].trips == (old @game).trips
+    :order(_, _) => @game.fuel == (old @game).fuel
+      and @game.crews == (old @game).crews
+      and identical(@game.mornings, (old @game).mornings)
+      and identical(@game.reviews, (old @game).reviews)
+    else => identical(@game, old @game)
+  }
 
   match typed {
     :briefing => @afternoon()
@@ -70,6 +85,11 @@ fn Session.afternoon(self) -> Page {
 }
 
 fn order(edit game: Expedition, names: [Name], change: Change) -> Page {
+  // An order is taken whole, or changes nothing.
+  claim identical(game, old game)
+    or changed_orders((old game).orders, (old game).crews, names, change) returns orders
+      and game.orders == orders
+
   orders = changed_orders(game.orders, game.crews, names, change) catch mistake {
     return Page.of(
       "{mistake.name.title} would be standing in the square that the camera points at. Sprites show only from far away, so pick another town or square."
@@ -95,6 +115,14 @@ fn changed_orders(
   names: [Name],
   change: Change,
 ) -> [Orders; 2] {
+  // Only the crews that are named get new orders, and none is left aiming at its own square.
+  claim if succeeds {
+    every name: Name {
+      theirs = result[Int(name)]
+      if names.has(name) { theirs.aim != theirs.town.square() } else { theirs == before[Int(name)] }
+    }
+  }
+
   var orders = copy before
   for name in names {
     edit theirs = orders[Int(name)]
