@@ -29,3 +29,14 @@ test "each drive is the best of the drives that begin with one road" {
     }
   }
 }
+
+test "a town's skyline is the next square of the map in that direction" {
+  steps = [(0, -1), (1, -1), (1, 0), (1, 1), (0, 1), (-1, 1), (-1, 0), (-1, -1)]
+  for town in Town.all {
+    for (east, south) in steps {
+      mark = relief[town.row + south][town.column + east]
+      skyline = town.skyline(geometry.Offset { east, south }.compass())
+      expect (skyline == :hills) == (mark == 'n') and (skyline == :mountains) == (mark == '^')
+    }
+  }
+}

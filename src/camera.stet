@@ -25,12 +25,19 @@ pub table Obstacle | text: Str {
   moonlight        | "moonlight"
 }
 
-pub fn Camera.place(self) -> Point { @town.square().center() }
+pub fn Camera.place(self) -> Point {
+  claim result.east == 40 * @town.column + 20 and result.south == 40 * @town.row + 20
+
+  @town.square().center()
+}
 
 // Returns none if the camera records the flash.
 pub fn Camera.obstacle(self, flash: Flash, sky: Sky) -> Obstacle? {
   claim (result is none) == records(self, flash, sky)
   claim if result is some(obstacle) { is_true_reason(obstacle, self, flash, sky) }
+
+  // Where a miss has several causes, it gives the first.
+  claim if result is some(obstacle) { has_no_earlier_cause(obstacle, self, flash, sky) }
 
   // Standing under a storm is useless, whatever the lens, the aim or the flash.
   claim if is_under_a_storm(self, flash.minute, sky) { result == :under_storm }
@@ -66,6 +73,8 @@ pub fn Camera.obstacle(self, flash: Flash, sky: Sky) -> Obstacle? {
 }
 
 fn is_within_width(lens: Lens, aim: Offset, way: Offset) -> Bool {
+  claim result == is_inside_wedge(lens, aim, way)
+
   ahead = aim.dot(way)
   ahead > 0 and aim.cross(way).abs() * 1000 <= ahead * lens.half_width
 }

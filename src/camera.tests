@@ -108,3 +108,8 @@ test "a recorded flash is in frame, and no cloud is on the way up to it" (seed: 
 
   expect recorded > 0
 }
+
+test "each lens is as wide as the degrees that the rules give" {
+  lens = each(Lens.all)
+  expect (F64(lens.half_width) - 1000.0 * (F64(lens.degrees) / 2.0).to_radians().tan()).abs() < 0.5
+}

@@ -22,6 +22,20 @@ pub spec fn is_true_reason(obstacle: Obstacle, camera: Camera, flash: Flash, sky
   }
 }
 
+// The order is: under the storm, out of frame, too close, hills, cloud, too far, moonlight.
+spec fn has_no_earlier_cause(obstacle: Obstacle, camera: Camera, flash: Flash, sky: Sky) -> Bool {
+  is_outside = not is_under_a_storm(camera, flash.minute, sky)
+  match obstacle {
+    :under_storm => true
+    :beside_frame => is_outside
+    :above_frame => is_outside and is_between_the_edges(camera, flash)
+    :hills => is_outside and is_in_frame(camera, flash)
+    :cloud => is_outside and is_in_frame(camera, flash) and is_clear_of_hills(camera, flash)
+    :too_far | :moonlight =>
+      is_outside and is_in_frame(camera, flash) and has_clear_sight(camera, flash, sky)
+  }
+}
+
 spec fn way_to(camera: Camera, flash: Flash) -> Offset { camera.place().to(flash.place) }
 
 spec fn is_in_frame(camera: Camera, flash: Flash) -> Bool {
@@ -29,11 +43,14 @@ spec fn is_in_frame(camera: Camera, flash: Flash) -> Bool {
 }
 
 spec fn is_between_the_edges(camera: Camera, flash: Flash) -> Bool {
-  aim = camera.place().to(camera.aim.center())
-  way = way_to(camera, flash)
+  is_inside_wedge(camera.lens, camera.place().to(camera.aim.center()), way_to(camera, flash))
+}
+
+spec fn is_inside_wedge(lens: Lens, aim: Offset, way: Offset) -> Bool {
+  opaque
   ahead = aim.east * way.east + aim.south * way.south
   right = aim.east * way.south - aim.south * way.east
-  edge = ahead * camera.lens.half_width
+  edge = ahead * lens.half_width
   ahead > 0 and -edge <= 1000 * right <= edge
 }
 
@@ -66,7 +83,7 @@ spec fn is_clear_of_cloud(sky: Sky, here: Point, place: Point, minute: Minute) -
     }
 }
 
-spec fn is_under_a_storm(camera: Camera, minute: Minute, sky: Sky) -> Bool {
+pub spec fn is_under_a_storm(camera: Camera, minute: Minute, sky: Sky) -> Bool {
   any storm in sky.storms {
     center = camera.place().to(storm.anvil.center_at(minute))
     center.east * center.east + center.south * center.south

@@ -10,6 +10,8 @@ pub data Offset { east: Span, south: Span }
 pub type Span = Int where -10_000 <= it <= 10_000
 
 pub fn Point.to(self, other: Point) -> Offset {
+  claim @east + result.east == other.east and @south + result.south == other.south
+
   Offset { east: other.east - @east, south: other.south - @south }
 }
 
@@ -22,7 +24,12 @@ pub fn Offset.cross(self, other: Offset) -> Int { @east * other.south - @south *
 pub fn Offset.length_squared(self) -> Int { @east * @east + @south * @south }
 
 // The length, rounded down.
-pub fn Offset.km(self) -> Int { @length_squared().isqrt() }
+pub fn Offset.km(self) -> Int {
+  claim result >= 0
+    and result * result <= @east * @east + @south * @south < (result + 1) * (result + 1)
+
+  @length_squared().isqrt()
+}
 
 // The angle between two directions, from 0 to 180 degrees, rounded to the nearest.
 pub fn Offset.degrees_from(self, other: Offset) -> Int {
@@ -75,6 +82,8 @@ pub type Row = Int where 0 <= it < rows
 pub data Square { column: Column, row: Row }
 
 pub fn Square.center(self) -> Point {
+  claim result.east == 40 * @column + 20 and result.south == 40 * @row + 20
+
   Point { east: @column * square_km + square_km / 2, south: @row * square_km + square_km / 2 }
 }
 

@@ -34,6 +34,15 @@ pub fn Moon.direction(self, minute: Minute) -> Compass? {
 
 // How much of a camera's range the moonlight takes, when it looks that way.
 pub fn Moon.glare(self, minute: Minute, looking: Compass) -> Percent {
+  // A full moon takes 15%, or 45% within a compass point of it, and a thinner one takes its share.
+  claim match @direction(minute) {
+    none => result == 0
+    some(moon) => {
+      apart = (Int(looking) - Int(moon)).abs()
+      result == @percent_lit() * (if apart <= 1 or apart == 7 { 45 } else { 15 }) / 100
+    }
+  }
+
   direction = @direction(minute) else return 0
   is_facing_it = (Int(looking) - Int(direction)).floor_mod(8) is 7 | 0 | 1
   @percent_lit() * (if is_facing_it { 45 } else { 15 }) / 100
@@ -58,4 +67,19 @@ test "a young moon sets, and an old one rises late" {
 
 test "the new moon does no harm" (minute: Minute, looking: Compass) {
   expect Moon { age: 0 }.glare(minute, looking) == 0
+}
+
+test "the moon waxes and wanes as a lit ball does" {
+  age = each(0..30)
+  expect (F64(Moon { age }.percent_lit()) - 50.0 * (1.0 - F64(12 * age).to_radians().cos())).abs()
+    < 0.51
+}
+
+test "the moon is up for ten hours, and spends two at each point from east to west" {
+  age = each(0..30)
+  path = [Compass.east, :south_east, :south, :south_west, :west]
+  for minute in hours.dusk..=hours.dawn {
+    since_rising = minute + 14 * 60 - 48 * age  // The new moon rises at 07:00.
+    expect Moon { age }.direction(minute) == path.get(since_rising.floor_div(120))
+  }
 }

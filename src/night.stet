@@ -82,7 +82,9 @@ spec fn is_true_entry(entry: Entry, trips: [Itinerary; 2], flash: Flash, sky: Sk
     and (entry.pair is not none)
       == (photographs(trips[0], flash, sky) and photographs(trips[1], flash, sky))
     and if entry.pair is some(pair) {
-      is_true_spread(pair.spread, view(trips[0], flash), view(trips[1], flash))
+      first = way_from(trips[0], flash)
+      second = way_from(trips[1], flash)
+      is_true_spread(pair.spread, first, second) and pair.degrees == first.degrees_from(second)
     }
 }
 
@@ -95,6 +97,13 @@ spec fn is_true_outcome(outcome: Outcome, trip: Itinerary, flash: Flash, sky: Sk
       and camera.is_true_reason(obstacle, watch.camera, flash, sky)
     :driving => not is_watching and flash.minute < trip.arrives
     :asleep => not is_watching and flash.minute >= trip.arrives
+  }
+}
+
+spec fn way_from(trip: Itinerary, flash: Flash) -> Offset {
+  Offset {
+    east: flash.place.east - 40 * trip.town.column - 20,
+    south: flash.place.south - 40 * trip.town.row - 20,
   }
 }
 
@@ -122,6 +131,13 @@ pub fn observe(trips: [Itinerary; 2], weather: Weather) -> List<Entry> {
 pub fn witness(trips: [Itinerary; 2], flash: Flash, sky: Sky) -> Entry {
   claim is_true_entry(result, trips, flash, sky)
   claim if trips[0].town == trips[1].town { result.points() == 0 }
+
+  // A crew that stands under a storm gets no picture, and so no pair.
+  claim every i in 0..2 {
+    if trips[i].watch is some(watch) and camera.is_under_a_storm(watch.camera, flash.minute, sky) {
+      result.outcomes[i] != :captured and result.pair is none
+    }
+  }
 
   outcomes = [outcome(trips[0], flash, sky), outcome(trips[1], flash, sky)]
   if outcomes[0] != :captured or outcomes[1] != :captured {

@@ -12,6 +12,10 @@ pub data Cloud {
 }
 
 pub fn Cloud.center_at(self, minute: Minute) -> Point {
+  // It has gone as far as the wind takes it in that time, to within a kilometer each way.
+  claim -60 < 60 * (result.east - @center.east) - @drift.east * (minute - @as_of) < 60
+  claim -60 < 60 * (result.south - @center.south) - @drift.south * (minute - @as_of) < 60
+
   elapsed = minute - @as_of
   @center.moved(Offset { east: @drift.east * elapsed / 60, south: @drift.south * elapsed / 60 })
 }
