@@ -19,7 +19,8 @@ The game's `rules` command (src/manual.stet) gives the numbers for lenses, range
 moon, fuel, sleep, pairs and grants. These aren't there:
 - Each week has the same seven kinds of night in a shuffled order, and one of them has no storm.
   The first night of a game always has one.
-- A night's main storm forms 80 to 260 km from the last one's.
+- A night's main storm forms 80 to 260 km from last night's. A quiet night takes such a step too,
+  unseen, so the storm after it may be nearer or farther.
 - Every forecaster is right about the wind and the moon, and none overlooks a strong or severe storm.
 - Tomorrow's outlook is the strongest storm in the Bureau's forecast for tomorrow.
 - The main map shows cloud where two or more forecasts agree on it at 01:00.

@@ -109,7 +109,14 @@ pub fn anywhere(edit rng: Rng) -> Point {
 // Storm country is wide enough for each of the steps that are asked for, so this soon ends.
 fn step_in_storm_country(edit rng: Rng, from: Point, least_km: Int, most_km: Int) -> Point {
   loop {
-    next = from.moved(any_way(edit rng, least_km, most_km))
+    var step = any_way(edit rng, least_km, most_km)
+
+    // Rounding takes less than a kilometer off each way, which can leave the step too short.
+    if step.km() < least_km {
+      step = Offset { east: step.east + step.east.sign(), south: step.south + step.south.sign() }
+    }
+
+    next = from.moved(step)
     if storm_country_from.east <= next.east <= storm_country_to.east
         and storm_country_from.south <= next.south <= storm_country_to.south {
       return next

@@ -32,3 +32,39 @@ test "the moon is a day older each night" (seed: u32) {
 test "the first night has sprites" {
   expect not make_weather(u32(each(0..50)))[0].flashes.is_empty()
 }
+
+fn expect_storms_to_move_on(seed: u32) {
+  mains = make_weather(seed).map(night => night.sky.storms.first()?.anvil.center)
+  for night in 1..28 {
+    if mains[night - 1] is some(last) and mains[night] is some(next) {
+      expect 80 <= last.to(next).km() <= 260
+    }
+  }
+}
+
+test "a night's main storm forms 80 to 260 km from last night's" (seed: u32) {
+  expect_storms_to_move_on(seed)
+}
+
+test "rounding doesn't cut short the step between two storms" {
+  expect_storms_to_move_on(u32(each(0, 9, 17, 18)))
+}
+
+test "every week has the same seven kinds of night" (seed: u32) {
+  for week in make_weather(seed).chunks(7) {
+    kinds = week.map(night => night.sky.storms.map(storm => "{storm.strength}").join("+"))
+    expect kinds.sorted()
+      == ["", "severe+weak", "strong", "strong", "strong+weak", "weak", "weak+weak"]
+  }
+}
+
+test "the weeks are shuffled, so the quiet night may be any of the seven" {
+  var quiet = Set<Int>()
+  for seed in 0..20 {
+    for index, night in make_weather(u32(seed)) {
+      if night.flashes.is_empty() { quiet.add(index % 7) }
+    }
+  }
+
+  expect quiet.size == 7
+}
