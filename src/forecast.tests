@@ -61,3 +61,53 @@ test "a record counts each forecast storm once" {
   expect record.correction() == Offset { east: -50, south: 0 }
   expect record.average_error_km() == 150
 }
+
+test "every forecaster is right about the wind and the moon" (seed: u32) {
+  truth = skies(seed)
+  for night, forecasts in forecast_summer(seed, truth) {
+    wind = truth[night].banks[0].drift
+    for sky in forecasts[..] + [truth[night]] {
+      expect sky.moon == truth[night].moon
+      expect sky.banks.all(bank => bank.drift == wind)
+      expect sky.storms.all(storm => storm.anvil.drift == wind)
+    }
+  }
+}
+
+// A count of storms wouldn't do, since an invented one could stand in for one that's overlooked.
+test "each forecast has every big storm, and is as good as its reputation" (seed: u32) {
+  truth = skies(seed)
+  for night, forecasts in forecast_summer(seed, truth) {
+    for real in truth[night].storms.filter(storm => storm.strength != :weak) {
+      calls = forecasts.map(sky => {
+        sky.storms.filter(storm => storm.anvil.center.to(real.anvil.center).km() <= 170)
+      })
+
+      expect calls[0].any(call => (call.starts - real.starts).abs() <= 30)
+      expect not calls[1].is_empty()
+      expect calls[2].any(call => call.strength == real.strength)
+    }
+  }
+}
+
+test "the order of a forecast's storms doesn't give away an invented one" (seed: u32) {
+  for forecasts in forecast_summer(seed, skies(seed)) {
+    expect forecasts.all(sky => sky.storms.map(storm => storm.anvil.center.east).is_sorted())
+  }
+}
+
+// One forecast may be right by luck, so this adds up each night's errors over 40 summers.
+test "there's no night on which a forecaster just tells the truth" {
+  index = each(0..3)
+  var records = List.filled(28, Record {}), true_clouds = List.filled(28, 0)
+  for seed in 0..40 {
+    truth = skies(u32(seed))
+    for night, forecasts in forecast_summer(u32(seed), truth) {
+      records[night].add(forecasts[index], truth[night])
+      if forecasts[index].banks == truth[night].banks { true_clouds[night] += 1 }
+    }
+  }
+
+  expect records.all(record => record.average_error_km() is some(km) and 45 <= km <= 130)
+  expect true_clouds.all(count => count <= 1)
+}
