@@ -24,3 +24,9 @@ test "the map fits a terminal, and puts each town under its letter" {
     expect Char(lines[0][at + 1]) == geometry.column_letter(town.column)
   }
 }
+
+test "two crews in one town share a mark" {
+  var chart = Chart()
+  chart.mark_crews(:kiowa, :kiowa)
+  expect chart.cells[8][14] == "A+B"
+}

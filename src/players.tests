@@ -85,3 +85,15 @@ fn options(game: Expedition, which: Int, watch: Orders) -> List<Orders> {
     if trip.km <= 460 and 130 <= range <= 400 { orders } else { none }
   })
 }
+
+// The game as it stands on each afternoon of a summer, once that night's orders have been given.
+pub fn afternoons(seed: u32) -> List<Expedition> {
+  var game = Expedition(seed), all = List<Expedition>()
+  while not game.is_over() {
+    if choose(:trusting, game) is some(orders) { game.give_orders(orders) }
+    all.push(game)
+    game.pass_night()
+  }
+
+  all
+}
