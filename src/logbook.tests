@@ -1,6 +1,7 @@
 import ./crew { Orders }
 import ./geometry { Point, Square }
-import ./night { Pair }
+import ./night { Outcome, Pair }
+import ./players
 import ./weather { Flash }
 
 const carrot = Flash { minute: 130, place: Point { east: 100, south: 100 }, sprite: :carrot }
@@ -57,3 +58,95 @@ test "each review says what comes next" {
   expect describe_review(Review { week: 3, points: 1 }, true).contains("no grant next summer")
   expect describe_review(Review { week: 3, points: 99 }, true).contains("pay for another summer")
 }
+
+test "the log's words name what really happened" {
+  (outcome, words) = each(
+    (Outcome.captured, "CAPTURED"),
+    (Outcome.driving, "on the road"),
+    (Outcome.asleep, "asleep"),
+    (Outcome.missed(:under_storm), "under the storm"),
+    (Outcome.missed(:beside_frame), "out of frame"),
+    (Outcome.missed(:above_frame), "too close"),
+    (Outcome.missed(:hills), "behind hills"),
+    (Outcome.missed(:cloud), "behind cloud"),
+    (Outcome.missed(:too_far), "too far"),
+    (Outcome.missed(:moonlight), "moonlight"),
+  )
+
+  expect outcome.text() == words
+}
+
+fn table_cells(row: Str) -> List<Text> {
+  row.split_text("  ").map(cell => "{cell.trim()}").filter(cell => not cell.is_empty())
+}
+
+test "all summer, the log gives the night's real storms and flashes, and each crew's outcome" {
+  seed = u32(each(0, 3, 4))
+  nights = summer.make_weather(seed)
+  for day, afternoon in players.afternoons(seed) {
+    var game = copy afternoon
+    game.pass_night()
+    lines = morning_log(game).lines
+    expect lines.filter(line => line.starts_with("There was"))
+      == nights[day].sky.storms.map(storm => "There was a {briefing.describe_storm(storm)}.")
+
+    rows = lines.filter(line => line.get(4) == ':' and line[2].is_digit())
+    expect rows.size == nights[day].flashes.size
+    for index, flash in nights[day].flashes {
+      entry = night.witness(afternoon.trips, flash, nights[day].sky)
+      expect table_cells(rows[index])[..5].join("|")
+        == "{hours.clock(flash.minute)}|{flash.sprite}|{flash.place.square()?.label() else "off map"}|{entry.outcomes[0].text()}|{entry.outcomes[1].text()}"
+      if entry.pair is some(pair) { expect rows[index].contains("  {pair.degrees} deg, ") }
+    }
+
+    heading =
+      "Time|Sprite|Over|Ada in {game.crews[0].town.title}|Ben in {game.crews[1].town.title}|Pair"
+    expect rows.is_empty() or lines.any(line => table_cells(line).join("|") == heading)
+  }
+}
+
+test "all summer, last night's map marks its flashes and the crews on its real sky" {
+  nights = summer.make_weather(3)
+  for day, afternoon in players.afternoons(3) {
+    var game = copy afternoon
+    game.pass_night()
+    shown = last_night_map(game).lines
+    sky = briefing.sky_chart(nights[day].sky).lines()
+    for row in 0..16 {
+      for column in 0..24 {
+        square = Square { column, row }
+        has_crew = game.crews.map(crew => crew.town.square() == square)
+        expected = if has_crew[0] {
+          if has_crew[1] { "A+B" } else { "[A]" }
+        } else if has_crew[1] {
+          "[B]"
+        } else if nights[day].flashes.any(flash => flash.place.square() == square) {
+          " * "
+        } else {
+          sky[row + 1][3 + 3 * column..][..3]
+        }
+
+        expect shown[row + 1][3 + 3 * column..][..3] == expected
+      }
+    }
+  }
+}
+
+test "the summer's end pictures its best pair, and judges all of its points" {
+  game = players.afternoons(0)[27]
+  log = game.mornings.flat_map(morning => morning.log)
+  best =
+    log.first_where(entry => entry.points() == 8) else panic("it has a wide pair of a jellyfish")
+  lines = epilogue(game, 0).lines
+  expect lines.has(
+    "The summer's best pair: a jellyfish over {place_label(best.flash.place)}, at {hours.clock(best.flash.minute)}."
+  )
+  expect lines.has(legacy(log.sum(entry => Int(entry.points()))))
+}
+
+expect [0, 1, 99, 100, 199, 200, 299, 300]
+    .map(points => legacy(points))
+    .chunks_by(words => words)
+    .list()
+    .map(run => run.size)
+  == [1, 2, 2, 2, 1]

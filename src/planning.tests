@@ -1,4 +1,5 @@
 import ./crew { Hours }
+import ./players
 
 fn square(label: Str) -> Square { Square.parse(label) else panic("no such square") }
 
@@ -48,4 +49,87 @@ test "scouting and plans fit the terminal" (seed: u16, target: Square, ada: Orde
   var game = Expedition(seed)
   game.give_orders([ada, ben]) catch _ {}
   expect (scout(game, target).lines + plan(game).lines).all(line => line.size <= 80)
+}
+
+fn cells(row: Str) -> List<Text> {
+  row.split_text("  ").map(cell => "{cell.trim()}").filter(cell => not cell.is_empty())
+}
+
+fn drive_words(driver: Crew, town: Town) -> Text {
+  km = Int(driver.town.road_km(town))
+  minutes = (2 * km + 2) / 3
+  if km == 0 { return "here" }
+  if minutes > driver.sleep { "too tired" } else { "{(km + 9) / 10} L, {hours.duration(minutes)}" }
+}
+
+test "all summer, scouting gives each town in range, its drives and its forecast hazards" (
+  target: Square,
+) {
+  for game in players.afternoons(3) {
+    var expected = List<List<Text>>()
+    for town in Town.all {
+      here = town.square().center()
+      way = here.to(target.center())
+      if not (110 <= way.km() <= 420) { continue }
+
+      cloudy = [1, 2, 3].filter(number => {
+        camera.is_behind_cloud(game.tonight()[number - 1], here, target.center(), 240)
+      })
+
+      var warnings = List<Text>()
+      if not cloudy.is_empty() { warnings.push("cloud ({cloudy.map(n => "{n}").join(",")})") }
+      if game.tonight()[0].moon.glare(240, way.compass()) >= 25 { warnings.push("moon") }
+      if camera.is_behind_hills(town, way) { warnings = ["hills"] }
+      var row: List<Text> = [
+        town.title,
+        "{way.km()} km",
+        "{way.bearing().zero_pad(3)} {way.compass().label}",
+      ]
+      for driver in game.crews { row.push(drive_words(driver, town)) }
+      if not warnings.is_empty() { row.push(warnings.join(", ")) }
+      expected.push(row)
+    }
+
+    lines = scout(game, target).lines
+    expect lines[2..lines.size - 1].map(line => cells(line))
+      == expected.sorted_by(row => row[2][..3].to_int() else 0)
+  }
+}
+
+fn share_words(count: Int, total: Int) -> Text {
+  if count == 0 { "none" } else if count == total { "all" } else { "{100 * count / total}%" }
+}
+
+test "all summer, a plan gives each crew's chances under each forecast" {
+  for game in players.afternoons(u32(each(0, 3))) {
+    var expected = List<List<Text>>()
+    for forecaster in Forecaster.all {
+      sky = game.tonight()[Int(forecaster)]
+      for storm in sky.storms {
+        caught = List.filled_by((storm.ends - storm.starts) / 15, quarter => {
+          minute = storm.starts + 15 * quarter
+          flash = Flash { minute, place: storm.anvil.center_at(minute), sprite: :carrot }
+          game.trips.map(trip => {
+            trip.watch is some(watch)
+              and watch.hours.from <= minute < watch.hours.until
+              and watch.camera.obstacle(flash, sky) is none
+          })
+        })
+
+        pairs = caught.count(both => both[0] and both[1])
+        expected.push([
+          forecaster.title,
+          place_label(storm.anvil.center),
+          share_words(caught.count(both => both[0]), caught.size),
+          share_words(caught.count(both => both[1]), caught.size),
+          if pairs == 0 { "none" } else { "{100 * pairs / caught.size}%" },
+        ])
+      }
+    }
+
+    rows = plan(game).lines
+      .filter(line => Forecaster.all.any(each => line.starts_with("  {each.title}")))
+    shares = rows.map(row => cells(row).map(cell => "{cell.cut(' ').0}"))
+    expect shares == if game.trips.any(trip => trip.watch is not none) { expected } else { [] }
+  }
 }
