@@ -34,3 +34,17 @@ test "a bad seed is refused" with scenarios {
     expect run_command(each("--seed x", "--seed -1", "--seed 4294967296")).exit_code == 2
   })
 }
+
+// This holds the wording of every page, and each number that `rules` gives. If you mean to change
+// one, play these lines with `--seed 1`, save what's printed, and read the difference.
+const first_night: [u8] = embed "golden/first_night.txt"
+
+test "the README's first night, and every page around it, read as they should" with scenarios {
+  with_game(() => {
+    played = run_command(
+      "--seed 1",
+      input: "log\nscout r6\nada kiowa s7\nben otis s7 22-04\ngo\nmap last\n\nrecord\nmap hattie\nhelp\nrules\n",
+    )
+    expect played.stdout == first_night.utf8()
+  })
+}
