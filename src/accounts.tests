@@ -158,6 +158,7 @@ test "all summer, the fuel, sleep, points and grants are what the player's own a
   expect play(style, seed).nights >= 14
 }
 
+// The seeds are picked to reach each ending. If you change the weather, you may need others.
 test "the accounts hold however the summer ends" {
   (seed, idle_week, nights, misses) =
     each((0, 0, 28, 0), (0, 1, 28, 1), (0, 4, 28, 1), (1, 2, 28, 2), (3, 2, 21, 2), (7, 1, 14, 2))

@@ -133,3 +133,10 @@ test "all summer, the track records print each forecaster's own figures" {
     }
   }
 }
+
+test "all summer, the briefing gives tonight's moon" {
+  nights = summer.make_weather(3)
+  for day, game in players.afternoons(3) {
+    expect briefing(game).lines.has("Moon       {describe_moon(nights[day].sky.moon)}")
+  }
+}

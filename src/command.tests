@@ -42,6 +42,8 @@ test "mistakes in an order" {
 test "a change keeps what it doesn't name, and rest cancels everything" {
   orders = Orders { town: :kiowa, aim: k3, lens: :long }
   expect Change { town: :otis }.applied_to(orders, :rush) == Orders { ..orders, town: :otis }
+  late = Orders { ..orders, hours: Hours { from: 120, until: 360 } }
+  expect Change { lens: :wide }.applied_to(late, :rush) == Orders { ..late, lens: :wide }
   expect Change { is_rest: true }.applied_to(orders, :rush) == Orders { town: :rush }
   expect Change { town: :otis, is_rest: true }.applied_to(orders, :rush) == Orders { town: :otis }
 }

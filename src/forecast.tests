@@ -111,3 +111,9 @@ test "there's no night on which a forecaster just tells the truth" {
   expect records.all(record => record.average_error_km() is some(km) and 45 <= km <= 130)
   expect true_clouds.all(count => count <= 1)
 }
+
+test "a record's correction is the average of its errors, each way" {
+  errors =
+    [(30, 60), (-60, 30), (0, 90), (90, 0), (40, 20)].map(((east, south)) => Offset { east, south })
+  expect Record { errors }.correction() == Offset { east: 20, south: 40 }
+}

@@ -32,3 +32,11 @@ test "each point of the compass steps its own way" {
   expect way.bearing() == 45 * Int(point)
   expect way.degrees_from(Offset { east: 0, south: -5 }) == 45 * min(Int(point), 8 - Int(point))
 }
+
+test "the compass turns at each odd multiple of 22.5 degrees" {
+  (point, side) = (each(Compass.all), each(-1.0, 1.0))
+  radians = (45.0 * F64(Int(point)) + side * 22.48).to_radians()
+  east = (9000.0 * radians.sin()).round().to_int_clamped(-9000, 9000)
+  south = (-9000.0 * radians.cos()).round().to_int_clamped(-9000, 9000)
+  expect Offset { east, south }.compass() == point
+}

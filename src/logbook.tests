@@ -99,6 +99,14 @@ test "all summer, the log gives the night's real storms and flashes, and each cr
       if entry.pair is some(pair) { expect rows[index].contains("  {pair.degrees} deg, ") }
     }
 
+    log = game.mornings[day].log
+    top = log.map(entry => entry.points()).max() else 0
+    if top > 0 and log.first_where(entry => entry.points() == top) is some(best) {
+      caption = "The night's best pair: a {best.flash.sprite} over {place_label(best.flash.place)}, at {hours.clock(best.flash.minute)}."
+      at = lines.find(caption) else panic("the caption is missing")
+      expect lines[at + 3].contains(drawing(best.flash.sprite)[1])
+    }
+
     heading =
       "Time|Sprite|Over|Ada in {game.crews[0].town.title}|Ben in {game.crews[1].town.title}|Pair"
     expect rows.is_empty() or lines.any(line => table_cells(line).join("|") == heading)
@@ -142,6 +150,10 @@ test "the summer's end pictures its best pair, and judges all of its points" {
     "The summer's best pair: a jellyfish over {place_label(best.flash.place)}, at {hours.clock(best.flash.minute)}."
   )
   expect lines.has(legacy(log.sum(entry => Int(entry.points()))))
+
+  var idle = Expedition(0)
+  idle.pass_night()
+  expect epilogue(idle, 0).lines.has("You come home with some nice pictures of stars.")
 }
 
 expect [0, 1, 99, 100, 199, 200, 299, 300]

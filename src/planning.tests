@@ -1,3 +1,4 @@
+import arrays
 import ./crew { Hours }
 import ./players
 
@@ -18,6 +19,25 @@ test "a plan says what a crew will really do" {
   expect ada_would(Orders { town: :jasper, aim }).contains("21:00-05:00.")
   expect ada_would(Orders { town: :quill, aim, hours: Hours { from: 0, until: 60 } })
     .contains("too late to watch")
+  expect ada_would(Orders { town: :lamar, aim })
+    .contains("arriving at 21:06, and watches R6 through the wide lens, 21:06-05:00.")
+}
+
+test "a plan says when the drive takes all of a crew's sleep" {
+  var game = Expedition(1)
+  watch = Orders { town: :lamar, aim: square("r6"), hours: Hours { from: 0, until: 360 } }
+  game.give_orders([watch, Orders { town: :nolan }])
+  game.pass_night()
+  game.give_orders([Orders { ..watch, town: :bison }, Orders { town: :nolan }])
+  expect describe_trip(game, :ada)
+    == "drives 720 km to Bison, arriving at 01:00, and is too tired to watch. Sleep tomorrow: 6h00."
+}
+
+test "a plan says when there's no storm to try it on" {
+  var page = Page {}
+  game = Expedition(1)
+  add_preview(edit page, game.trips, arrays.map(game.tonight(), sky => Sky { ..sky, storms: [] }))
+  expect page.lines == ["", "Nobody forecasts a storm tonight."]
 }
 
 test "a plan warns when sleep will run out" {

@@ -13,7 +13,12 @@ import ./planning
 
 pub type Session { seed: u32, pub readonly game: Expedition, has_quit: Bool = false }
 
-pub fn Session.new(seed: u32) -> Session { Session { seed, game: Expedition(seed) } }
+pub fn Session.new(seed: u32) -> Session {
+  // The seed that's printed at the end is the one that made the game.
+  claim result.seed == seed and identical(result.game, Expedition(seed))
+
+  Session { seed, game: Expedition(seed) }
+}
 
 pub fn Session.is_over(self) -> Bool { @has_quit or @game.is_over() }
 

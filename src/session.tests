@@ -27,7 +27,30 @@ test "a refused order says why, and changes nothing for either crew" {
 
 test "a drive is refused without the sleep or the fuel for it" {
   expect reply(["ada alder a9", "go", "ada pawnee"]).starts_with("Ada hasn't enough sleep")
-  expect reply(["both alder", "go", "go", "both fossil"]).starts_with("Tonight's drives would burn")
+  expect reply(["ben alder a9", "go", "ben pawnee"]).starts_with("Ben hasn't enough sleep")
+  expect reply(["both alder", "go", "go", "both fossil"])
+    .starts_with("Tonight's drives would burn 138 L, and you have 82 L.")
+}
+
+test "an empty tank doesn't end the game, and the crews can still watch from where they are" {
+  var session = Session(1)
+  for night in 0..11 {
+    _ = session.respond(if night % 2 == 0 { "ben otis" } else { "ben nolan" })  // 20 L each way
+    _ = session.respond("go")
+  }
+
+  expect session.game.fuel == 0 and not session.is_over()
+  expect session.respond("both l8").text().contains("This burns 0 L of fuel, and leaves 0 L.")
+  expect session.game.trips.all(trip => trip.watch is not none)
+}
+
+test "each crew rests in its own town" {
+  expect reply(["both kiowa s7", "both rest"]) == reply(["plan"])
+}
+
+test "each forecaster's name brings its own map" {
+  forecaster = each(Forecaster.all)
+  expect reply(["map {forecaster}"]).contains("\n({Int(forecaster) + 1}) {forecaster.title} ")
 }
 
 test "there's no log before the first night" {
