@@ -121,12 +121,7 @@ fn track_record(forecaster: Forecaster, forecasts: [Forecasts], mornings: [Morni
   claim result.errors.size + result.surprises == mornings.sum(morning => morning.sky.storms.size)
 
   var record = Record {}
-  for day, morning in mornings {
-    invariant record.errors.size + record.surprises
-      == mornings[..day].sum(past => past.sky.storms.size)
-
-    record.add(forecasts[day][Int(forecaster)], morning.sky)
-  }
+  for day, morning in mornings { record.add(forecasts[day][Int(forecaster)], morning.sky) }
 
   record
 }

@@ -146,10 +146,7 @@ pub fn Record.add(edit self, forecast: Sky, truth: Sky) {
     == (old @errors).size + (old @false_alarms) + forecast.storms.size
 
   var unclaimed = forecast.storms.map(storm => storm.anvil.center)
-  for done, storm in truth.storms {
-    invariant @errors.size + @surprises == (old @errors).size + (old @surprises) + done
-    invariant @errors.size + unclaimed.size == (old @errors).size + forecast.storms.size
-
+  for storm in truth.storms {
     real = storm.anvil.center
     if unclaimed.find_min_by(guess => guess.to(real).km()) is some(nearest)
         and unclaimed[nearest].to(real).km() <= hit_km {

@@ -17,6 +17,8 @@ pub fn reply_hides_the_weather(
   proof if typed is :forecast_map(forecaster) { map_hides_the_weather(a.game, b.game, forecaster) }
   first = a.obey(typed)
   second = b.obey(typed)
+
+  // These go command by command, so that a failed proof names the one that leaks.
   prove expedition.differ_only_in_weather(a.game, b.game) by { cases typed }
   prove first == second by { cases typed }
   proof_only(first == second and expedition.differ_only_in_weather(a.game, b.game))
