@@ -42,7 +42,15 @@ pub fn Session.respond(edit self, line: Str) -> Page {
     last Session.obey(_, obeyed) returned page and obeyed == typed and result == page
   }
 
-  // A line that isn't understood changes nothing.
+  // Only `go` passes a night or costs anything, and a line that isn't understood changes nothing.
+  claim if command.parse(line) returns :go {
+    @game.day() == (old @game).day() + 1
+  } else {
+    @game.day() == (old @game).day()
+      and @game.fuel == (old @game).fuel
+      and @game.crews == (old @game).crews
+  }
+
   claim if command.parse(line) fails { identical(self, old self) }
 
   typed = command.parse(line) catch mistake { return Page.of(mistake.text) }
