@@ -13,6 +13,7 @@
 5. Only pairs from different angles earn a grant.
 6. I never spend fuel or sleep that I don't have, and a night costs just what its plan said.
 7. The morning log accounts for every flash, and the reason that it gives for a miss is true.
+8. Until a night has passed, nothing that I read gives away its real weather, beyond the forecasts.
 
 ## Other rules
 The game's `rules` command (src/manual.stet) gives the numbers for lenses, range, cloud, hills, the
@@ -26,6 +27,7 @@ moon, fuel, sleep, pairs and grants. These aren't there:
 - The main map shows cloud where two or more forecasts agree on it at 01:00.
 - Plans and scouting use only the forecasts, never the real weather.
 - Orders last for one night. A crew without a square to watch rests.
+- A watch is ordered in whole hours, though a forecast may give half hours.
 - A drive without enough sleep is refused, but a watch just ends when the sleep runs out.
 - A camera can't be pointed at the square that it stands in.
 - If an order for both crews is refused for one, it changes neither.

@@ -26,21 +26,48 @@ forecaster errs, you can risk the narrow long lens, which reaches farther.
 ## What's proved
 
 - A camera records a flash exactly when its crew is watching, the flash is in frame and in range,
-  and no hill or cloud is in the line of sight. The reason given for a miss is true.
-- A camera that's under a storm records nothing.
+  and no hill or cloud is in the line of sight. The reason given for a miss is true, and of several
+  it's the first in NOTES.md's order.
+- A camera that's under a storm records nothing, and so makes no pair.
 - A night's log has one entry for each flash, and an entry is a pair exactly when both cameras
   recorded that flash. Two crews in one town score nothing.
-- Nothing that you type changes any night's weather or forecasts, and each log is of the weather
-  that was fixed for its night.
+- The summer's weather is made from the seed before the first order. Nothing that you type changes
+  any night's weather or forecasts, and each log is of the weather that was fixed for its night.
+- The real weather stays hidden. If two games differ only in their real weather, they open alike,
+  and every command but `go` gets the same reply in both. So does `go`, if that night's weather is
+  the same. No such reply depends on the seed until the game ends.
+- The forecasts that the pages are handed are the ones made for tonight, and the Bureau's for
+  tomorrow. A track record counts as many real storms as the past nights had.
 - A drive is refused for fuel or sleep exactly when there's too little, and that refusal changes
-  nothing. A night costs just what was planned, which is never more than you have.
+  nothing. An order is taken whole or not at all, and lasts for one night.
+- Only `go` passes a night or costs anything. A night costs just what was planned, which is never
+  more than you have.
+- A pair's points follow from its sprite and its angle. The points toward the next grant, and those
+  that a review counts, are just that week's.
 - Fuel comes only from a weekly review that meets its target, and never without a pair from
-  different angles.
+  different angles. A grant is 150 L, and 1 L a point.
+- The expedition is over exactly when 28 nights have passed or a second grant is missed.
+
+## Where the proofs stop
+
+They're about the game's values, and not the words for them. They say that a page hides the real
+weather, but not that it prints the right figures. They take the forecasts as they were made, so
+they wouldn't notice a forecaster who just told the truth. They also take as given the compass
+points, the angle in degrees and the two angles at which a pair scores, which hills stand by a town,
+the moon's phase and path, the shortest drives, and the ranges and widths that the lenses have.
+
+They cover only calls that return. Arithmetic and indexes that aren't proved safe are checked at
+run time. The limits in package.stet, which the compiler checks, keep the pages from remaking the
+weather or playing a night ahead.
 
 ## What's only tested
 
-The proofs take some measurements as given, and those are tested: distances and compass points,
-which hills stand by a town, where a cloud has drifted, the moon's glare and the shortest drives.
-So are making the weather and forecasts, reading commands, and all that's printed. Simulated players
-go through whole summers, to check that careful forecasting wins, and that driving to the storm or
-staying at home doesn't. Arithmetic and indexes that aren't proved safe are checked at run time.
+- All that the proofs take as given, above.
+- Making the weather and the forecasts, including that no forecaster tells the truth on any night.
+- Reading commands, the replies to mistakes, and that a valid order is accepted.
+- All that's printed. One test types in whole summers, and keeps its own accounts of fuel, sleep,
+  points and grants from the text, including the "Next grant" line. Others check the maps, outlook,
+  records, scouting, plans and logs on every day of a few summers. A saved transcript of the first
+  night holds the wording, and the numbers in `rules`.
+- The difficulty. Simulated players go through whole summers, to check that careful forecasting
+  wins, and that driving to the storm or staying at home doesn't.
