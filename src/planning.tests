@@ -1,4 +1,3 @@
-import arrays
 import ./crew { Hours }
 import ./players
 
@@ -36,7 +35,8 @@ test "a plan says when the drive takes all of a crew's sleep" {
 test "a plan says when there's no storm to try it on" {
   var page = Page {}
   game = Expedition(1)
-  add_preview(edit page, game.trips, arrays.map(game.tonight(), sky => Sky { ..sky, storms: [] }))
+  quiet = Sky { ..game.tonight()[0], storms: [] }
+  add_preview(edit page, game.trips, [quiet, quiet, quiet])
   expect page.lines == ["", "Nobody forecasts a storm tonight."]
 }
 
