@@ -62,6 +62,15 @@ test "a record counts each forecast storm once" {
   expect record.average_error_km() == 150
 }
 
+// Hattie called both of this night's storms, and her call for the second was the nearer to the
+// first.
+test "one storm doesn't take the call that was meant for another" {
+  truth = skies(244)
+  var record = Record {}
+  record.add(forecast_summer(244, truth)[0][Int(Forecaster.hattie)], truth[0])
+  expect (record.errors.size, record.false_alarms, record.surprises) == (2, 0, 0)
+}
+
 test "every forecaster is right about the wind and the moon" (seed: u32) {
   truth = skies(seed)
   for night, forecasts in forecast_summer(seed, truth) {
