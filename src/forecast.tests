@@ -62,6 +62,28 @@ test "a record counts each forecast storm once" {
   expect record.average_error_km() == 150
 }
 
+type Miss = Int where -200 <= it <= 200
+type East = Int where 0 <= it <= 600
+type Called = List<(East, Miss)> where it.size <= 3
+type Invented = List<East> where it.size <= 2
+
+// Each storm here has a call of its own, so the forecaster is owed at least that much credit.
+test "storms that were all called are all hits, and no farther off than their own calls" (
+  called: Called,
+  invented: Invented,
+) {
+  calls = (called.map(((east, miss)) => east + miss) + invented.map(east => Int(east))).sorted()
+  var record = Record {}
+  record.add(storms_at(calls), storms_at(called.map(((east, _)) => Int(east))))
+  expect record.surprises == 0 and record.false_alarms == invented.size
+  expect record.errors.all(error => error.km() <= 200)
+  expect record.errors.sum(error => error.km()) <= called.sum(((_, miss)) => miss.abs())
+}
+
+test "Hattie invents nothing, so she never has a false alarm" {
+  for seed in 0..300 { expect record_of(:hattie, u32(seed)).false_alarms == 0 }
+}
+
 // Hattie called both of this night's storms, and her call for the second was the nearer to the
 // first.
 test "one storm doesn't take the call that was meant for another" {
