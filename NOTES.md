@@ -24,6 +24,8 @@ moon, fuel, sleep, pairs and grants. These aren't there:
   unseen, so the storm after it may be nearer or farther.
 - Every forecaster is right about the wind and the moon, and none overlooks a strong or severe storm.
 - Tomorrow's outlook is the strongest storm in the Bureau's forecast for tomorrow.
+- A track record matches each night's calls with its storms so as to give the most hits, and then
+  the least error. A call counts for one storm at most.
 - The main map shows cloud where two or more forecasts agree on it at 01:00.
 - Plans and scouting use only the forecasts, never the real weather.
 - Orders last for one night. A crew without a square to watch rests.

@@ -1,6 +1,6 @@
 // Three forecasters, who each get the real weather wrong in their own way.
 import random { Rng }
-import ./geometry { Offset }
+import ./geometry { Offset, Point }
 import ./hours
 import ./summer
 import ./weather { Cloud, Sky, Storm, Strength }
@@ -145,19 +145,31 @@ pub fn Record.add(edit self, forecast: Sky, truth: Sky) {
   claim @errors.size + @false_alarms
     == (old @errors).size + (old @false_alarms) + forecast.storms.size
 
-  var unclaimed = forecast.storms.map(storm => storm.anvil.center)
-  for storm in truth.storms {
-    real = storm.anvil.center
-    if unclaimed.find_min_by(guess => guess.to(real).km()) is some(nearest)
-        and unclaimed[nearest].to(real).km() <= hit_km {
-      @errors.push(unclaimed.remove(nearest).to(real))
-    } else {
-      @surprises += 1
-    }
+  calls = forecast.storms.map(storm => storm.anvil.center)
+  hits = best_hits(calls, truth.storms.map(storm => storm.anvil.center))
+  @errors.extend(hits)
+  @surprises += truth.storms.size - hits.size
+  @false_alarms += calls.size - hits.size
+}
+
+// Matches calls with storms so as to give the most hits, and then the least error. A storm's
+// nearest call may be the only one for another storm, so this tries every way. A night has few.
+fn best_hits(calls: [Point], storms: [Point]) -> List<Offset> {
+  claim result.size <= calls.size and result.size <= storms.size
+
+  if storms.is_empty() { return [] }
+  var best = best_hits(calls, storms[1..])
+  for index, call in calls {
+    error = call.to(storms[0])
+    if error.km() > hit_km { continue }
+    hits = [error] + best_hits(calls[..index] + calls[index + 1..], storms[1..])
+    if credit(hits) > credit(best) { best = hits }
   }
 
-  @false_alarms += unclaimed.size
+  best
 }
+
+fn credit(hits: [Offset]) -> (Int, Int) { (hits.size, -hits.sum(error => error.km())) }
 
 // The average step from a forecast storm to the real one. Returns none before the first hit.
 pub fn Record.correction(self) -> Offset? {

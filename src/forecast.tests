@@ -1,4 +1,3 @@
-import ./geometry { Point }
 import ./moon { Moon }
 
 fn skies(seed: u32) -> List<Sky> { summer.make_weather(seed).map(night => night.sky) }
