@@ -1,6 +1,6 @@
 import ./atlas { Town }
 import ./crew { Crew, Hours, Orders }
-import ./geometry { Square }
+import ./geometry { Point, Square }
 import ./moon { Moon }
 import ./weather { Sprite }
 
@@ -73,4 +73,17 @@ test "the spread agrees with the degrees that the log prints" {
         == spread(first, second)
     }
   }
+}
+
+// This is the flash at 22:15 on night 10 of seed 401511. Its angle is a hair over 19.5 degrees.
+test "a pair that the log gives as 20 degrees scores" {
+  flash = Flash { minute: 75, place: Point { east: 664, south: 56 }, sprite: :jellyfish }
+  trips = [Town.ione, Town.quill].map(town => {
+    Crew { town, sleep: crew.most_sleep }.itinerary(Orders { town, aim: square("q2"), lens: :long })
+      else panic("too tired")
+  })
+
+  log = log_of(trips[0], trips[1], [flash])
+  expect log[0].pair?.degrees == 20
+  expect total_points(log) == 4
 }
