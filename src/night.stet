@@ -84,7 +84,9 @@ spec fn is_true_entry(entry: Entry, trips: [Itinerary; 2], flash: Flash, sky: Sk
     and if entry.pair is some(pair) {
       first = way_from(trips[0], flash)
       second = way_from(trips[1], flash)
-      is_true_spread(pair.spread, first, second) and pair.degrees == first.degrees_from(second)
+      is_true_spread(pair.spread, first, second)
+        and pair.degrees == first.degrees_from(second)
+        and is_spread_of(pair.spread, pair.degrees)
     }
 }
 
@@ -104,6 +106,15 @@ spec fn way_from(trip: Itinerary, flash: Flash) -> Offset {
   Offset {
     east: flash.place.east - 40 * trip.town.column - 20,
     south: flash.place.south - 40 * trip.town.row - 20,
+  }
+}
+
+// A pair scores by the degrees that the log gives for it.
+spec fn is_spread_of(spread: Spread, degrees: Int) -> Bool {
+  match spread {
+    :narrow => degrees < 20
+    :fair => 20 <= degrees < 60
+    :wide => degrees >= 60
   }
 }
 
