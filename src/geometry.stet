@@ -33,6 +33,9 @@ pub fn Offset.km(self) -> Int {
 
 // The angle between two directions, from 0 to 180 degrees, rounded to the nearest.
 pub fn Offset.degrees_from(self, other: Offset) -> Int {
+  claim if self == other { result == 0 }
+
+  if @cross(other) == 0 and @dot(other) >= 0 { return 0 }
   whole_degrees(F64(@cross(other).abs()).atan2(F64(@dot(other))))
 }
 

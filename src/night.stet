@@ -82,10 +82,7 @@ spec fn is_true_entry(entry: Entry, trips: [Itinerary; 2], flash: Flash, sky: Sk
     and (entry.pair is not none)
       == (photographs(trips[0], flash, sky) and photographs(trips[1], flash, sky))
     and if entry.pair is some(pair) {
-      first = way_from(trips[0], flash)
-      second = way_from(trips[1], flash)
-      is_true_spread(pair.spread, first, second)
-        and pair.degrees == first.degrees_from(second)
+      pair.degrees == way_from(trips[0], flash).degrees_from(way_from(trips[1], flash))
         and is_spread_of(pair.spread, pair.degrees)
     }
 }
@@ -118,16 +115,6 @@ spec fn is_spread_of(spread: Spread, degrees: Int) -> Bool {
   }
 }
 
-spec fn is_true_spread(spread: Spread, a: Offset, b: Offset) -> Bool {
-  across = (a.east * b.south - a.south * b.east).abs() * 1_000_000
-  along = a.east * b.east + a.south * b.south
-  match spread {
-    :narrow => across < along * tangent_of_fair or across == along == 0
-    :fair => along * tangent_of_fair <= across < along * tangent_of_wide
-    :wide => across >= along * tangent_of_wide and not (across == along == 0)
-  }
-}
-
 pub fn observe(trips: [Itinerary; 2], weather: Weather) -> List<Entry> {
   claim is_true_log(result, trips, weather)
 
@@ -155,13 +142,8 @@ pub fn witness(trips: [Itinerary; 2], flash: Flash, sky: Sky) -> Entry {
     return Entry { flash, outcomes, pair: none }
   }
 
-  first = view(trips[0], flash)
-  second = view(trips[1], flash)
-  Entry {
-    flash,
-    outcomes,
-    pair: Pair { degrees: first.degrees_from(second), spread: spread(first, second) },
-  }
+  degrees = view(trips[0], flash).degrees_from(view(trips[1], flash))
+  Entry { flash, outcomes, pair: Pair { degrees, spread: spread(degrees) } }
 }
 
 fn outcome(trip: Itinerary, flash: Flash, sky: Sky) -> Outcome {
@@ -180,22 +162,9 @@ fn outcome(trip: Itinerary, flash: Flash, sky: Sky) -> Outcome {
 
 fn view(trip: Itinerary, flash: Flash) -> Offset { trip.town.square().center().to(flash.place) }
 
-// These are in millionths, for 19.5 and 59.5 degrees, since the log rounds to the nearest degree.
-const tangent_of_fair = 354_119
-const tangent_of_wide = 1_697_663
+fn spread(degrees: Int) -> Spread {
+  claim is_spread_of(result, degrees)
 
-fn spread(first: Offset, second: Offset) -> Spread {
-  claim is_true_spread(result, first, second)
-  claim if first == second { result == :narrow }
-
-  across = first.cross(second).abs() * 1_000_000
-  along = first.dot(second)
-  if across == 0 and along >= 0 { return :narrow }
-  if across >= along * tangent_of_wide {
-    :wide
-  } else if across >= along * tangent_of_fair {
-    :fair
-  } else {
-    :narrow
-  }
+  if degrees >= Spread.wide.least_degrees { return :wide }
+  if degrees >= Spread.fair.least_degrees { :fair } else { :narrow }
 }

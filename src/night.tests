@@ -63,14 +63,24 @@ test "a crew on the road sees nothing" {
   expect log.map(entry => entry.outcomes[0]) == [:driving, :captured]
 }
 
-test "the spread agrees with the degrees that the log prints" {
+// Degrees are rounded, so a pair scores from 19.5 and doubles from 59.5. This checks that in whole
+// numbers, with the tangents of those angles in trillionths.
+test "the spread agrees with the true angle between the two views" {
   first = each(Offset { east: 300, south: 0 }, Offset { east: -123, south: 217 })
   for east in -400..=400 by 3 {
     for south in -400..=400 by 7 {
       second = Offset { east, south }
-      degrees = first.degrees_from(second)
-      expect Spread.all.last_where(spread => spread.least_degrees <= degrees)
-        == spread(first, second)
+      across = first.cross(second).abs() * 1_000_000_000_000
+      along = first.dot(second)
+      expected: Spread = if across == 0 and along >= 0 or across < along * 354_118_572_531 {
+        :narrow
+      } else if across < along * 1_697_663_119_326 {
+        :fair
+      } else {
+        :wide
+      }
+
+      expect spread(first.degrees_from(second)) == expected
     }
   }
 }
