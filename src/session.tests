@@ -13,6 +13,11 @@ test "orders add up, and both gives them to each crew" {
   expect plan.contains("This burns 37 L")
 }
 
+test "a watch can be ordered for the hours that a forecast gives" {
+  expect reply([""]).contains("R6 (Garnet), 22:30-03:30")
+  expect reply(["ben otis r6 22:30-03:30"]).contains("through the wide lens, 22:30-03:30.")
+}
+
 test "a refused order says why, and changes nothing for either crew" {
   (line, reason) = each(
     ("both l12", "Ben would be standing"),
