@@ -23,6 +23,16 @@ test "every town answers to the three letters on the map" {
   expect parse("ada {town.title[..3]}") == :order([:ada], Change { town })
 }
 
+test "any orders can be typed in the words that the game prints for them" (
+  town: Town,
+  aim: Square,
+  lens: Lens,
+  watch: Hours,
+) {
+  line = "Ada {town.title} {aim.label()} {lens} {hours.span(watch.from, watch.until)}"
+  expect parse(line) == :order([:ada], Change { town, aim, lens, hours: watch })
+}
+
 test "mistakes" {
   expect parse(each("dance", "go now", "é")) fails :unknown_command
   expect parse(each("map 4", "map a b")) fails :unknown_map
