@@ -29,7 +29,7 @@ moon, fuel, sleep, pairs and grants. These aren't there:
 - The main map shows cloud where two or more forecasts agree on it at 01:00.
 - Plans and scouting use only the forecasts, never the real weather.
 - Orders last for one night. A crew without a square to watch rests.
-- A watch is ordered in whole hours, though a forecast may give half hours.
+- A watch may be ordered to the minute, as in `22:30-03:30`.
 - A drive without enough sleep is refused, but a watch just ends when the sleep runs out.
 - A camera can't be pointed at the square that it stands in.
 - If an order for both crews is refused for one, it changes neither.

@@ -4,7 +4,7 @@ import ./camera { Lens }
 import ./crew { Hours, Name, Orders }
 import ./forecast { Forecaster }
 import ./geometry { Square }
-import ./hours
+import ./hours { Minute }
 
 pub type Command =
   | briefing
@@ -35,7 +35,7 @@ pub table Mistake | text: Str {
   no_square       | "Name a square from A1 to X16, as in: scout k7"
   no_orders       | "Say what the crew should do, as in: ada kiowa k3 long 23-03"
   unknown_order   | "An order is made of a town, a square, wide or long, hours like 23-03, or rest."
-  bad_hours       | "Hours run forward from 21 to 05, as in 23-03."
+  bad_hours       | "Hours run forward from 21 to 05, as in 23-03 or 22:30-03:30."
   repeated        | "An order can name only one town, one square, one lens and one set of hours."
   resting_watch   | "A crew that rests takes no square, lens or hours."
 }
@@ -106,13 +106,18 @@ fn parse_town(word: Str) -> Town? {
 
 fn parse_hours(word: Str) -> Hours? {
   (first, last) = word.cut('-')
-  from = try parse_hour(first)
-  until = try parse_hour(try last)
+  from = try parse_time(first)
+  until = try parse_time(try last)
   if from < until { Hours { from, until } } else { none }
 }
 
-fn parse_hour(word: Str) -> hours.Minute? {
-  hours.at_hour(try u8.of(try word.trim_suffix(":00").parse_digits(10)))
+// Takes an hour, such as 23, or an hour and minutes, such as 22:30.
+fn parse_time(word: Str) -> Minute? {
+  (hour, minutes) = word.cut(':')
+  start = try hours.at_hour(try u8.of(try hour.parse_digits(10)))
+  digits = minutes else return start
+  past = try digits.parse_digits(10)
+  if digits.size == 2 and past < 60 { Minute.of(start + Int(past)) } else { none }
 }
 
 // To rest cancels all earlier orders, so the crew stays at `home` unless the line names a town.

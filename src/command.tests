@@ -49,6 +49,11 @@ test "mistakes in an order" {
   expect parse("ada rest k3") fails :resting_watch
 }
 
+test "minutes take two digits, and can't reach into daylight" {
+  span = each("22:3-03", "22:030-03", "22:60-03", "22:-03", "22:30:00-03", "20:59-03", "23-05:01")
+  expect parse("ada {span}") fails :bad_hours
+}
+
 test "a change keeps what it doesn't name, and rest cancels everything" {
   orders = Orders { town: :kiowa, aim: k3, lens: :long }
   expect Change { town: :otis }.applied_to(orders, :rush) == Orders { ..orders, town: :otis }

@@ -26,7 +26,7 @@ pub fn choose(style: Style, game: Expedition) -> [Orders; 2]? {
 
   aim = try target.anvil.center.square()
 
-  // A person can type only whole hours.
+  // They watch for the whole hours that cover the forecast.
   hours = Hours { from: target.starts / 60 * 60, until: target.ends.round_up(60) }
   match style {
     :tourist => {
