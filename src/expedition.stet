@@ -53,6 +53,7 @@ pub type Refusal = too_tired(Name) | too_little_fuel(needed: Size)
 pub fn Expedition.new(seed: u32) -> Expedition {
   // The whole summer is made before the first order, from the seed alone.
   claim result.weather == summer.make_weather(seed)
+  claim result.forecasts == forecast.forecast_summer(seed, result.weather.map(night => night.sky))
   claim result.mornings.is_empty() and result.reviews.is_empty() and result.fuel == 220
 
   weather = summer.make_weather(seed)

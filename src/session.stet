@@ -16,6 +16,7 @@ pub type Session { seed: u32, pub readonly game: Expedition, has_quit: Bool = fa
 pub fn Session.new(seed: u32) -> Session {
   // The seed that's printed at the end is the one that made the game.
   claim result.seed == seed and identical(result.game, Expedition(seed))
+  claim not result.is_over()
 
   Session { seed, game: Expedition(seed) }
 }
@@ -53,6 +54,14 @@ pub fn Session.respond(edit self, line: Str) -> Page {
 
   claim if command.parse(line) fails { identical(self, old self) }
 
+  // Play goes on until the player quits or the expedition is over.
+  claim @is_over() == (command.parse(line) returns :quit or @game.is_over())
+
+  // An order is taken whole, or changes nothing.
+  claim if command.parse(line) returns :order(names, change) {
+    is_taken_whole_or_not_at_all(old @game, @game, names, change)
+  }
+
   typed = command.parse(line) catch mistake { return Page.of(mistake.text) }
   @obey(typed)
 }
@@ -65,12 +74,15 @@ fn Session.obey(edit self, typed: Command) -> Page {
   claim match typed {
     :go => @game.day() == (old @game).day() + 1
       and @game.mornings[(old @game).day()].trips == (old @game).trips
-    :order(_, _) => @game.fuel == (old @game).fuel
+    :order(names, change) => is_taken_whole_or_not_at_all(old @game, @game, names, change)
+      and @game.fuel == (old @game).fuel
       and @game.crews == (old @game).crews
       and identical(@game.mornings, (old @game).mornings)
       and identical(@game.reviews, (old @game).reviews)
     else => identical(@game, old @game)
   }
+
+  claim @has_quit == (typed is :quit)
 
   match typed {
     :briefing => @afternoon()
@@ -97,11 +109,19 @@ fn Session.afternoon(self) -> Page {
   page
 }
 
+spec fn is_taken_whole_or_not_at_all(
+  before: Expedition,
+  after: Expedition,
+  names: [Name],
+  change: Change,
+) -> Bool {
+  identical(after, before)
+    or changed_orders(before.orders, before.crews, names, change) returns orders
+      and after.orders == orders
+}
+
 fn order(edit game: Expedition, names: [Name], change: Change) -> Page {
-  // An order is taken whole, or changes nothing.
-  claim identical(game, old game)
-    or changed_orders((old game).orders, (old game).crews, names, change) returns orders
-      and game.orders == orders
+  claim is_taken_whole_or_not_at_all(old game, game, names, change)
 
   orders = changed_orders(game.orders, game.crews, names, change) catch mistake {
     return Page.of(
