@@ -55,7 +55,7 @@ pub fn rules() -> Page {
     "Range    ",
   )
   page.say(
-    "Any cloud on the nearest quarter of the way to a flash hides it, and that includes a storm's own.",
+    "Any cloud on the nearest quarter of the way to a flash hides it, and that includes a storm's own. A storm's hours are when it makes sprites. Its cloud is there all night.",
     "Cloud    ",
   )
   page.say(

@@ -230,7 +230,8 @@ Range    The wide lens records a wisp to 240 km, a column to 320 km, a carrot to
          400 km, a jellyfish to 520 km. A full moon takes 15% off that, or 45%
          if you look within a compass point of it.
 Cloud    Any cloud on the nearest quarter of the way to a flash hides it, and
-         that includes a storm's own.
+         that includes a storm's own. A storm's hours are when it makes sprites.
+         Its cloud is there all night.
 Hills    Only the square next to the town counts, in the direction of the flash.
          Hills hide what's beyond 260 km, and peaks what's beyond 160 km.
 Fuel     The vans leave at 17:00, do 90 km/h, and burn 1 L every 10 km. It's
