@@ -32,6 +32,10 @@ moon, fuel, sleep, pairs and grants. These aren't there:
   the least error. A call counts for one storm at most.
 - The main map shows cloud where two or more forecasts agree on it at 01:00.
 - Plans and scouting use only the forecasts, never the real weather.
+- Scouting lists the towns from 110 to 420 km away, though a lens may reach farther, and even those
+  that there's no fuel for. It warns of moonlight that takes 25% of the range or more. Where hills
+  are in the way, it names nothing else.
+- A plan's share of pairs includes those too narrow to score, and its angle is the middle pair's.
 - Orders last for one night. A crew without a square to watch rests.
 - A watch may be ordered to the minute, as in `22:30-03:30`.
 - A drive without enough sleep is refused, but a watch just ends when the sleep runs out.

@@ -26,8 +26,9 @@ forecaster errs, you can risk the narrow long lens, which reaches farther.
 ## What's proved
 
 - A camera records a flash exactly when its crew is watching, the flash is in frame and in range,
-  and no hill or cloud is in the line of sight. The reason given for a miss is true, and of several
-  it's the first in NOTES.md's order.
+  and no hill or cloud hides it. Only the hills next to the town count, and only the cloud on the
+  nearest quarter of the way. The reason given for a miss is true, and of several it's the first in
+  NOTES.md's order.
 - A camera that's under a storm records nothing, and so makes no pair.
 - A night's log has one entry for each flash, and an entry is a pair exactly when both cameras
   recorded that flash. Two crews in one town score nothing.
@@ -46,7 +47,8 @@ forecaster errs, you can risk the narrow long lens, which reaches farther.
   from 60. The points toward the next grant, and those that a review counts, are just that week's.
 - Fuel comes only from a weekly review that meets its target, and never without a pair from
   different angles. A grant is 150 L, and 1 L a point.
-- The expedition is over exactly when 28 nights have passed or a second grant is missed.
+- The expedition is over exactly when 28 nights have passed or a second grant is missed. Play goes
+  on until then, unless you quit.
 
 ## Where the proofs stop
 
@@ -64,6 +66,7 @@ weather or playing a night ahead.
 
 - All that the proofs take as given, above.
 - Making the weather and the forecasts, including that no forecaster tells the truth on any night.
+- Which of a forecaster's calls count as hits, and how far off they were.
 - Reading commands, the replies to mistakes, and that a valid order is accepted.
 - All that's printed. One test types in whole summers, and keeps its own accounts of fuel, sleep,
   points and grants from the text, including the "Next grant" line. Others check the maps, outlook,
