@@ -6,8 +6,8 @@
 - The spec doesn't ask for saved games, so a summer is played in one sitting. `quit` or Ctrl-D ends
   it without asking.
 - Should a storm's cloud block the view outside the storm's hours? Here it drifts along all night.
-  With `--seed 3`, `ada otis s4` and `go`, Ada is "under the storm" at 04:04, and that storm ended at
-  02:30. It could instead form and clear with the storm, which would save about one picture in 150.
+  With `--seed 3`, `ada otis s4` and `go`, Ada is "under the storm" at 04:04, and that storm ended
+  at 02:30. It could form and clear with the storm, which would save about one picture in 150.
 
 ## What must always hold
 1. A camera records a flash only when it's in frame with a clear line of sight.
