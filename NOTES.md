@@ -1,13 +1,7 @@
 # Notes
 
 ## Open questions
-- The spec doesn't say what happens when a grant isn't earned. Here the expedition goes on with the
-  fuel that it has left, and a second miss ends it.
-- The spec doesn't ask for saved games, so a summer is played in one sitting. `quit` or Ctrl-D ends
-  it without asking.
-- Should a storm's cloud block the view outside the storm's hours? Here it drifts along all night.
-  With `--seed 3`, `ada otis s4` and `go`, Ada is "under the storm" at 04:04, and that storm ended
-  at 02:30. It could form and clear with the storm, which would save about one picture in 150.
+None.
 
 ## What must always hold
 1. A camera records a flash only when it's in frame with a clear line of sight.
@@ -18,6 +12,13 @@
 6. I never spend fuel or sleep that I don't have, and a night costs just what its plan said.
 7. The morning log accounts for every flash, and the reason that it gives for a miss is true.
 8. Until a night has passed, nothing that I read gives away its real weather, beyond the forecasts.
+9. A summer played in several sittings is the same summer as one played straight through: each
+   command but `quit` gets the same reply, wherever I stopped.
+10. Stopping a saved game, in any way, never loses a command that was answered, and never lets me
+    play a night again.
+11. A file that's refused is never changed.
+12. A pair scores by its printed degrees. By where the crews and the flash really are, that's nothing
+    below 19 degrees, single from 21 to 59, and double from 61.
 
 ## Other rules
 The game's `rules` command (src/manual.stet) gives the numbers for lenses, range, cloud, hills, the
@@ -45,4 +46,15 @@ moon, fuel, sleep, pairs and grants. These aren't there:
   it gives the first of: under the storm, out of frame, too close, hills, cloud, too far, moonlight.
 - The angle of a pair is measured at the flash, to the nearest degree. Opposite sides count as wide.
 - The fourth grant is for next summer, so it brings no fuel.
-- The end of the input is the same as `quit`.
+- The end of the input is the same as `quit`, which never asks for confirmation.
+
+With `--save FILE`:
+- A new summer is saved before its opening is printed, and each accepted order and `go` before its
+  reply.
+- Leaving an unfinished summer says only which day it's saved on, and not the seed.
+- Going on shows the map, and then the plan if a crew has a drive or a watch ordered. A lens or
+  hours alone are kept, but bring no plan.
+- A finished summer prints only its ending.
+- A refusal is one line on standard error that names FILE, and exit code 2. The causes are `--seed`
+  with a FILE that exists, a FILE that can't be read or isn't a whole saved summer, one that another
+  running game has open, and one that can't be written. Missing folders aren't made.
