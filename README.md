@@ -44,7 +44,9 @@ forecaster errs, you can risk the narrow long lens, which reaches farther.
 - Only `go` passes a night or costs anything. A night costs just what was planned, which is never
   more than you have.
 - A pair's points follow from its sprite and the degrees in its log entry: none below 20, and double
-  from 60. The points toward the next grant, and those that a review counts, are just that week's.
+  from 60. So they follow from where the crews and the flash really are, allowing a degree for
+  rounding: none below 19 degrees, single from 21 to 59, and double from 61.
+- The points toward the next grant, and those that a review counts, are just that week's.
 - Fuel comes only from a weekly review that meets its target, and never without a pair from
   different angles. A grant is 150 L, and 1 L a point.
 - The expedition is over exactly when 28 nights have passed or a second grant is missed. Play goes
@@ -55,8 +57,9 @@ forecaster errs, you can risk the narrow long lens, which reaches farther.
 They're about the game's values, and not the words for them. They say that a page hides the real
 weather, but not that it prints the right figures. They take the forecasts as they were made, so
 they wouldn't notice a forecaster who just told the truth. They also take as given the compass
-points, the measuring of a pair's angle, which hills stand by a town, the moon's phase and path, the
-shortest drives, and the ranges and widths that the lenses have.
+points, the tangents of those four angles, that a pair's printed degrees are the nearest ones, which
+hills stand by a town, the moon's phase and path, the shortest drives, and the ranges and widths
+that the lenses have.
 
 They cover only calls that return. Arithmetic and indexes that aren't proved safe are checked at
 run time. The limits in package.stet, which the compiler checks, keep the pages from remaking the

@@ -31,12 +31,64 @@ pub fn Offset.km(self) -> Int {
   @length_squared().isqrt()
 }
 
-// The angle between two directions, from 0 to 180 degrees, rounded to the nearest.
+// The angle between two directions, from 0 to 180 degrees, rounded to the nearest. Pairs score by
+// this, so it's measured in whole numbers, which proofs can follow.
 pub fn Offset.degrees_from(self, other: Offset) -> Int {
   claim if self == other { result == 0 }
 
-  if @cross(other) == 0 and @dot(other) >= 0 { return 0 }
-  whole_degrees(F64(@cross(other).abs()).atan2(F64(@dot(other))))
+  // It's within a degree of the true angle, at both angles where a pair's score changes.
+  claim if is_below(self, other, tangent_of_19) { result < 20 }
+  claim if not is_below(self, other, tangent_of_21) { result >= 20 }
+  claim if is_below(self, other, tangent_of_59) { result < 60 }
+  claim if not is_below(self, other, tangent_of_61) { result >= 60 }
+
+  (along, across) = (@dot(other), @cross(other).abs())
+  if across == 0 and along >= 0 { return 0 }
+  degrees = marks.partition_point(mark => mark.is_reached(along, across))
+  proof if degrees > 0 { reaching_a_mark(degrees - 1, along, across) }
+  proof if degrees < 180 { reaching_a_mark(degrees, along, across) }
+  degrees
+}
+
+// These are in millionths, and only claims use them. Each is rounded so that a claim says more.
+pub const tangent_of_19 = 344_328
+pub const tangent_of_21 = 383_864
+pub const tangent_of_59 = 1_664_280
+pub const tangent_of_61 = 1_804_047
+
+// The true angle between two directions is less than the acute one that has this tangent.
+pub spec fn is_below(a: Offset, b: Offset, tangent: Int) -> Bool {
+  across = (a.east * b.south - a.south * b.east).abs()
+  along = a.east * b.east + a.south * b.south
+  across * 1_000_000 < along * tangent or across == along == 0
+}
+
+// A protractor's marks, at 0.5, 1.5 and so on up to 179.5 degrees.
+data Mark { cosine: Int, sine: Int }
+
+const marks: List<Mark> = List.filled_by(180, index => {
+  radians = (F64(index) + 0.5).to_radians()
+  Mark { cosine: sixteen_digits(radians.cos()), sine: sixteen_digits(radians.sin()) }
+})
+
+fn sixteen_digits(ratio: F64) -> Int { (ratio * 1e16).to_int() else panic("it's from -1 to 1") }
+
+fn Mark.is_reached(self, along: Int, across: Int) -> Bool {
+  i128(across) * @cosine >= i128(along) * @sine
+}
+
+// What it says of an angle that it reaches a mark, or falls short of it.
+proof fn reaching_a_mark(index: Int, along: Int, across: Int) {
+  require 0 <= index < 180, across > 0 or (across == 0 and along < 0)
+  claim if across * marks[index].cosine >= along * marks[index].sine {
+    (index < 19 or across * 1_000_000 >= along * tangent_of_19)
+      and (index < 59 or across * 1_000_000 >= along * tangent_of_59)
+  } else {
+    (index >= 20 or across * 1_000_000 < along * tangent_of_21)
+      and (index >= 60 or across * 1_000_000 < along * tangent_of_61)
+  } by {
+    cases index
+  }
 }
 
 // Degrees clockwise from north, from 0 to 359.

@@ -40,3 +40,31 @@ test "the compass turns at each odd multiple of 22.5 degrees" {
   south = (-9000.0 * radians.cos()).round().to_int_clamped(-9000, 9000)
   expect Offset { east, south }.compass() == point
 }
+
+fn degrees_by_atan2(a: Offset, b: Offset) -> Int {
+  whole_degrees(F64(a.cross(b).abs()).atan2(F64(a.dot(b))))
+}
+
+test "an angle is rounded to the nearest degree" (a: Offset, b: Offset) {
+  expect a.degrees_from(b) == degrees_by_atan2(a, b)
+}
+
+test "an angle that's a hair from a half degree is rounded the right way" {
+  first = Offset { east: 1, south: 0 }
+  for degree in 0..180 {
+    radians = (F64(degree) + 0.5).to_radians()
+    for km in 9000..10_000 {
+      east = (F64(km) * radians.cos()).round().to_int_clamped(-10_000, 10_000)
+      south = (F64(km) * radians.sin()).round().to_int_clamped(-10_000, 10_000)
+      second = Offset { east, south }
+      expect first.degrees_from(second) == degrees_by_atan2(first, second)
+    }
+  }
+}
+
+fn tangent(degrees: F64) -> F64 { degrees.to_radians().tan() * 1e6 }
+
+test "the claims' tangents are those of their angles" {
+  expect F64(tangent_of_19) == tangent(19.0).ceil() and F64(tangent_of_21) == tangent(21.0).floor()
+  expect F64(tangent_of_59) == tangent(59.0).ceil() and F64(tangent_of_61) == tangent(61.0).floor()
+}

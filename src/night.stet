@@ -1,7 +1,7 @@
 // Plays out a night: what each crew made of each flash, and what the pairs are worth.
 import ./camera { Obstacle }
 import ./crew { Itinerary }
-import ./geometry { Offset }
+import ./geometry { Offset, is_below }
 import ./weather { Flash, Sky, Weather }
 
 pub type Outcome = captured | missed(Obstacle) | driving | asleep
@@ -84,6 +84,7 @@ spec fn is_true_entry(entry: Entry, trips: [Itinerary; 2], flash: Flash, sky: Sk
     and if entry.pair is some(pair) {
       pair.degrees == way_from(trips[0], flash).degrees_from(way_from(trips[1], flash))
         and is_spread_of(pair.spread, pair.degrees)
+        and is_true_spread(pair.spread, way_from(trips[0], flash), way_from(trips[1], flash))
     }
 }
 
@@ -112,6 +113,15 @@ spec fn is_spread_of(spread: Spread, degrees: Int) -> Bool {
     :narrow => degrees < 20
     :fair => 20 <= degrees < 60
     :wide => degrees >= 60
+  }
+}
+
+// And so it scores by where the crews and the flash really are, to within a degree.
+spec fn is_true_spread(spread: Spread, a: Offset, b: Offset) -> Bool {
+  match spread {
+    :narrow => is_below(a, b, geometry.tangent_of_21)
+    :fair => not is_below(a, b, geometry.tangent_of_19) and is_below(a, b, geometry.tangent_of_61)
+    :wide => not is_below(a, b, geometry.tangent_of_59)
   }
 }
 
