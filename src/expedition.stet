@@ -1,5 +1,6 @@
 // The state of a game. The weather is private to this module, and a night's comes out only in the
 // morning after it.
+import bytes { Bytes }
 import ./crew { Crew, Itinerary, Name, Orders }
 import ./forecast { Forecaster, Forecasts, Record }
 import ./grants { Review }
@@ -28,6 +29,8 @@ pub type Expedition {
     and @crews[1].itinerary(@orders[1]) == @trips[1]
   claim @trips[0].liters + @trips[1].liters <= @fuel
   claim @trips[0].sleep_spent <= @crews[0].sleep and @trips[1].sleep_spent <= @crews[1].sleep
+
+pub Expedition is Bytes
 
 pub spec fn has_same_weather(a: Expedition, b: Expedition) -> Bool {
   identical(a.weather, b.weather) and identical(a.forecasts, b.forecasts)

@@ -1,6 +1,7 @@
 // The conversation with the player: a line comes in, and a page goes out.
 part session_rules
 
+import bytes { Bytes }
 import ./briefing
 import ./command { Change, Command }
 import ./crew { Crew, Name, Orders }
@@ -12,6 +13,7 @@ import ./page { Page }
 import ./planning
 
 pub type Session { seed: u32, pub readonly game: Expedition, has_quit: Bool = false }
+pub Session is Bytes { is_saved = true }
 
 pub fn Session.new(seed: u32) -> Session {
   // The seed that's printed at the end is the one that made the game.
