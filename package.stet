@@ -7,4 +7,5 @@ limits src/main.stet
   // The pages can't remake the weather from the seed, or play a night on a copy to see it early.
   only src/expedition may use src/summer.make_weather, src/forecast.forecast_summer
   only src/session may use src/expedition.Expedition.new, src/expedition.Expedition.pass_night
-  only src/main may use src/session.Session.new, src/saved.decode
+  only src/main may use src/session.Session.new
+  only src/save_file may use src/saved.decode

@@ -1,0 +1,116 @@
+// The file that a summer is saved in. One running game at a time has it open.
+//
+// That game holds a lock on the file itself, which ends however the game is stopped. A save puts a
+// new file at that name, and the new one is locked before it gets there. `io.save` can't do that,
+// so it would let a second game in after each save.
+import file_details
+import io
+import system { Disk, FsError }
+import ./saved
+import ./session { Session }
+
+pub type Refusal = unreadable(FsError) | unwritable(FsError) | not_a_save | in_use | replaced
+
+// `held` is none until a new summer's first save.
+pub type SaveFile { path: Path, held: Held? }
+type Held { locked: io.File, contents: List<u8> }
+
+// A link that leads nowhere doesn't count.
+pub fn exists(path: Path) -> Bool {
+  (io.stat(path) is not none) catch e { fail Refusal.unreadable(e.reason) }
+}
+
+// Changes nothing. The summer is none if there's no such file yet.
+pub fn open(path: Path) -> (SaveFile, Session?) {
+  if not exists(path) { return (SaveFile { path, held: none }, none) }
+  held = lock_and_read(path) catch io.Error(e) { fail Refusal.unreadable(e.reason) }
+  session = saved.decode(held.contents) else fail Refusal.not_a_save
+
+  // The last game may have been killed as it saved a night, which mustn't be seen and then lost.
+  io.sync_parent(file_details.resolve_link(path)) catch e { fail Refusal.unwritable(e.reason) }
+  (SaveFile { path, held }, session)
+}
+
+fn lock_and_read(path: Path) -> Held {
+  locked = lock(path) catch io.Error { reason: :busy, .. } { fail Refusal.in_use }
+
+  // Another game may have saved since this file was opened, and so let go of it.
+  if not is_at(locked, path) { fail Refusal.in_use }
+
+  // Some other file may be too large to read whole.
+  if locked.read_exact(0, saved.header.size) != saved.header.bytes { fail Refusal.not_a_save }
+  contents = locked.read_all()
+  Held { locked, contents }
+}
+
+fn lock(path: Path) -> io.File {
+  readable = file_details.open_regular_file(path)
+  writable = io.open_to_write(path, create: false) catch io.Error {
+    reason: :denied | :read_only,
+    ..,
+  } {
+    // No save of this file will work, but a finished summer needs none.
+    readable.lock(0s, shared: true)
+    return readable
+  }
+
+  writable.lock(0s)
+  writable
+}
+
+fn is_at(file: io.File, path: Path) -> Bool {
+  io.stat(path) is some(there) and there.is_same_file(file.stat())
+}
+
+// When this returns, the summer would survive a power cut.
+pub fn SaveFile.save(edit self, session: Session) {
+  contents = saved.encode(session)
+  locked = @replace_with(contents) catch io.Error(e) {
+    fail if e.reason is :exists | :busy { Refusal.in_use } else { Refusal.unwritable(e.reason) }
+  }
+
+  @held = Held { locked, contents }
+}
+
+pub fn SaveFile.save_if_changed(edit self, session: Session) {
+  if not (@held is some(held) and held.contents == saved.encode(session)) { @save(session) }
+}
+
+fn SaveFile.replace_with(self, contents: [u8]) -> io.File {
+  is_there = @held is some(held) and is_at(held.locked, @path)
+  if @held is not none and not is_there and exists(@path) { fail Refusal.replaced }
+  target = file_details.resolve_link(@path)
+  file_details.with_parent(target, (folder, name) => {
+    overwrite: system.Overwrite = if is_there { :writable } else { :nothing }
+    draft = match Disk.draft(folder.handle, name, overwrite, 0o666) {
+      :ok(handle) => io.File.of(handle, name)
+      :failed(reason) => fail io.error(target, reason)
+    }
+
+    publish(draft, contents, target) catch e {
+      @undo(draft, target) catch _ {}  // The first failure is the one to report.
+      fail e
+    }
+
+    draft
+  })
+}
+
+fn publish(draft: io.File, contents: [u8], target: Path) {
+  draft.lock(0s)
+  draft.add(contents)
+  draft.sync()
+  match Disk.publish(draft.handle, even_if_canceled: true, stays_open: true) {
+    :done => io.sync_parent(target)
+    :failed(reason) => fail io.error(target, reason)
+    :timed_out | :canceled | :malformed => fail io.error(target, :other)
+  }
+}
+
+fn SaveFile.undo(self, draft: io.File, target: Path) {
+  _ = Disk.unlink(draft.handle)  // This does nothing to one that was published.
+  if not is_at(draft, target) { return }
+
+  // The disk failed after the draft had taken the old file's place.
+  if @held is some(held) { io.save(target, held.contents) } else { io.remove(target) }
+}
