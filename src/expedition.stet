@@ -100,6 +100,10 @@ pub fn Expedition.is_over(self) -> Bool {
   @day() >= summer.nights or @missed_grants() > grants.misses_allowed
 }
 
+pub fn Expedition.has_a_drive_or_watch(self) -> Bool {
+  @trips.any(trip => trip.km > 0 or trip.watch is not none)
+}
+
 pub fn Expedition.tonight(self) -> Forecasts {
   claim result == @forecasts[@mornings.size]
 

@@ -1,14 +1,18 @@
 import cli
 import io
+import system
 import ./page { Page }
+import ./save_file { Refusal, SaveFile }
 import ./session { Session }
+import ./summer
 
 // Lead an expedition to photograph the red flashes above thunderstorms. Type help in the game.
 data Options {
-  seed: u32?,  // the same seed gives the same summer's weather
+  seed: u32?,       // the same seed gives the same summer's weather
+  save: cli.File?,  // save the summer in FILE as you play, or go on with the one that's there
 }
 
-Options is cli.Cli { seed as "--seed N" }
+Options is cli.Cli { seed as "--seed N", save as "--save FILE" }
 
 // A new game's seed is short enough to pass to a friend.
 const fresh_seeds = 1_000_000
@@ -18,19 +22,67 @@ fn show(page: Page) {
   Console.print("")
 }
 
-fn play(seed: u32) {
-  var session = Session(seed), input = io.stdin()
+// The end of the input is taken as quitting.
+fn next_line(edit input: io.Reader) -> Text { input.read_line()?.utf8_lossy() else "quit" }
+
+fn new_session(seed: u32?) -> Session { Session(seed else u32(Random.below(fresh_seeds))) }
+
+fn play(seed: u32?) {
+  var session = new_session(seed), input = io.stdin()
   show(session.opening())
+  while not session.is_over() { show(session.respond(next_line(edit input))) }
+}
+
+fn play_saved(name: cli.File, seed: u32?) {
+  var (file, found) = save_file.open(name.path(), must_be_new: seed is not none)
+  is_new = found is none
+  var session = found else new_session(seed), input = io.stdin()
+
+  // An old summer is saved again, so that a file that can't be written is refused before any play.
+  if not session.is_over() { file.save(session) }
+  show(if is_new { session.opening() } else { session.reopening() })
   while not session.is_over() {
-    // The end of the input is taken as quitting.
-    line = input.read_line()?.utf8_lossy() else "quit"
-    show(session.respond(line))
+    show(respond_and_save(edit session, next_line(edit input), edit file, name.text()))
+  }
+}
+
+fn respond_and_save(edit session: Session, line: Str, edit file: SaveFile, name: Str) -> Page {
+  proved require not session.is_over()
+
+  reply = session.respond(line)
+  if session.has_quit { return farewell(session.game.day(), name) }
+  file.save_if_changed(session)
+  reply
+}
+
+// This stands in for the ending, whose seed would give away the nights to come. It isn't wrapped,
+// so that the name can be copied.
+fn farewell(day: Size, name: Str) -> Page {
+  Page { lines: ["Saved on day {day + 1} of {summer.nights}. To go on, start with --save {name}."] }
+}
+
+fn describe(refusal: Refusal) -> LogLine {
+  match refusal {
+    :already_exists => "it already exists, and --seed is only for a new summer"
+    :unreadable(reason) => "it can't be read: {reason}"
+    :unwritable(reason) => "it can't be written: {reason}"
+    :not_a_save => "it isn't a saved summer, or it's damaged"
+    :in_use => "another running game has it open"
+    :replaced => "it can't be written: another file has been put in its place"
   }
 }
 
 fn main() -> u8 {
   options = cli.read<Options>("sprites") catch e { return cli.report(e) }
-  play(options.seed else u32(Random.below(fresh_seeds))) catch e {
+  {
+    if options.save is some(name) {
+      play_saved(name, options.seed) catch Refusal(refusal) {
+        return io.report(2, "sprites: {system.unquoted_line(name.text())}: {describe(refusal)}")
+      }
+    } else {
+      play(options.seed)
+    }
+  } catch e {
     return io.report(2, "sprites: {e}")
   }
 

@@ -1,5 +1,5 @@
 // These tests run the real main on a simulated machine.
-import server/scenarios { run_command }
+import server/scenarios { CommandResult, read_file, read_file_bytes, run_command, write_file }
 
 fn with_game(scene: fn()) { scenarios.run(main, autostart: false, scene) }
 
@@ -46,5 +46,81 @@ test "the README's first night, and every page around it, read as they should" w
       input: "log\nscout r6\nada kiowa s7\nben otis s7 22-04\ngo\nmap last\n\nrecord\nmap hattie\nhelp\nrules\n",
     )
     expect played.stdout == first_night.utf8()
+  })
+}
+
+const new_summer = "--seed 1 --save july.summer"
+const same_summer = "--save july.summer"
+
+fn refusal(problem: Str, name: Str = "july.summer") -> CommandResult {
+  CommandResult { exit_code: 2, stderr: "sprites: {name}: {problem}\n" }
+}
+
+const sittings: [u8] = embed "golden/sittings.txt"
+
+test "a summer is played in four sittings, and then shows only its ending" with scenarios {
+  with_game(() => {
+    played = [
+      run_command(new_summer, input: "ada kiowa s7\nquit\n"),
+      run_command(same_summer, input: "ben otis s7 22-04\ngo\n"),
+      run_command(same_summer, input: "log\nmap last\nrecord\n{"go\n".repeat(6)}quit\n"),
+      run_command(same_summer, input: "go\n".repeat(7)),
+      run_command(same_summer, input: "go\n"),
+    ]
+    expect played.all(sitting => sitting.exit_code == 0 and sitting.stderr == "")
+    expect played.map(sitting => sitting.stdout).join("(a new sitting)\n") == sittings.utf8()
+  })
+}
+
+test "going on shows the plan just when a crew has a drive or a watch" with scenarios {
+  (orders, has_plan) = each(
+    ("ada kiowa", true),
+    ("ben s7", true),
+    ("both long 23-03", false),
+    ("both kiowa s7\nboth rest", false),
+    ("ada kiowa s7\ngo", false),
+  )
+
+  with_game(() => {
+    _ = run_command(new_summer, input: orders)
+    expect run_command(same_summer).stdout.contains("This burns") == has_plan
+  })
+}
+
+test "a seed is refused for a file that exists, whatever is in it" with scenarios {
+  with_game(() => {
+    if each(true, false) { _ = run_command(new_summer) } else { write_file("july.summer", "") }
+    before = read_file_bytes("july.summer")
+    expect run_command("--seed {each(1, 2)} {same_summer}", input: "go\n")
+      == refusal("it already exists, and --seed is only for a new summer")
+    expect read_file_bytes("july.summer") == before
+  })
+}
+
+test "a file that isn't a whole save is refused, and left as it was" with scenarios {
+  with_game(() => {
+    _ = run_command(new_summer)
+    saved = read_file_bytes("july.summer") else panic("it wasn't saved")
+    contents: List<u8> = match each(0..4) {
+      0 => []
+      1 => copy "buy more film\n".bytes
+      2 => copy saved[..saved.size - 1]
+      else => concat([saved[..500], [saved[500] ^ 1], saved[501..]])
+    }
+
+    write_file("notes.txt", contents)
+    expect run_command("--save notes.txt", input: "go\n")
+      == refusal("it isn't a saved summer, or it's damaged", "notes.txt")
+    expect read_file_bytes("notes.txt") == contents
+  })
+}
+
+test "a missing folder isn't made, and a folder isn't a save" with scenarios {
+  with_game(() => {
+    expect run_command("--seed 1 --save nowhere/july.summer", input: "go\n")
+      == refusal("it can't be written: no such file or folder", "nowhere/july.summer")
+    expect read_file("nowhere/july.summer") is none
+    write_file("saves/notes.txt", "")
+    expect run_command("--save saves") == refusal("it can't be read: it's a folder", "saves")
   })
 }

@@ -9,20 +9,27 @@ import system { Disk, FsError }
 import ./saved
 import ./session { Session }
 
-pub type Refusal = unreadable(FsError) | unwritable(FsError) | not_a_save | in_use | replaced
+pub type Refusal =
+  | already_exists
+  | unreadable(FsError)
+  | unwritable(FsError)
+  | not_a_save
+  | in_use
+  | replaced
 
 // `held` is none until a new summer's first save.
 pub type SaveFile { path: Path, held: Held? }
 type Held { locked: io.File, contents: List<u8> }
 
 // A link that leads nowhere doesn't count.
-pub fn exists(path: Path) -> Bool {
+fn exists(path: Path) -> Bool {
   (io.stat(path) is not none) catch e { fail Refusal.unreadable(e.reason) }
 }
 
 // Changes nothing. The summer is none if there's no such file yet.
-pub fn open(path: Path) -> (SaveFile, Session?) {
+pub fn open(path: Path, must_be_new: Bool = false) -> (SaveFile, Session?) {
   if not exists(path) { return (SaveFile { path, held: none }, none) }
+  if must_be_new { fail Refusal.already_exists }
   held = lock_and_read(path) catch io.Error(e) { fail Refusal.unreadable(e.reason) }
   session = saved.decode(held.contents) else fail Refusal.not_a_save
 

@@ -12,7 +12,7 @@ import ./manual
 import ./page { Page }
 import ./planning
 
-pub type Session { seed: u32, pub readonly game: Expedition, has_quit: Bool = false }
+pub type Session { seed: u32, pub readonly game: Expedition, pub readonly has_quit: Bool = false }
 pub Session is Bytes { is_saved = true }
 
 pub fn Session.new(seed: u32) -> Session {
@@ -30,6 +30,20 @@ pub fn Session.opening(self) -> Page {
   page.add_text(manual.welcome)
   page.blank()
   page.add_lines(@afternoon().lines)
+  page
+}
+
+// What a saved summer opens with.
+pub fn Session.reopening(self) -> Page {
+  if @game.is_over() { return logbook.epilogue(@game, @seed) }
+  var page = Page.of("Welcome back.")
+  page.blank()
+  page.add_lines(@afternoon().lines)
+  if @game.has_a_drive_or_watch() {
+    page.blank()
+    page.add_lines(planning.plan(@game).lines)
+  }
+
   page
 }
 
