@@ -66,6 +66,7 @@ fn describe(refusal: Refusal) -> LogLine {
     :already_exists => "it already exists, and --seed is only for a new summer"
     :unreadable(reason) => "it can't be read: {reason}"
     :unwritable(reason) => "it can't be written: {reason}"
+    :not_undone(reason) => "it can't be written: {reason}. It may hold the last command"
     :not_a_save => "it isn't a saved summer, or it's damaged"
     :in_use => "another running game has it open"
     :replaced => "it can't be written: another file has been put in its place"

@@ -1,5 +1,7 @@
 // These tests run the real main on a simulated machine.
-import server/scenarios { CommandResult, read_file, read_file_bytes, run_command, write_file }
+import server/scenarios {
+  CommandResult, HostProcess, read_file, read_file_bytes, run_command, start_command, write_file,
+}
 
 fn with_game(scene: fn()) { scenarios.run(main, autostart: false, scene) }
 
@@ -122,5 +124,117 @@ test "a missing folder isn't made, and a folder isn't a save" with scenarios {
     expect read_file("nowhere/july.summer") is none
     write_file("saves/notes.txt", "")
     expect run_command("--save saves") == refusal("it can't be read: it's a folder", "saves")
+  })
+}
+
+fn wait_for(game: HostProcess, text: Str) {
+  expect scenarios.becomes_true(1s, () => game.stdout().contains(text))
+}
+
+test "a second game is refused until the first is killed, which loses nothing" with scenarios {
+  with_game(() => {
+    first = start_command(new_summer)
+    first.type_text("go\n")
+    wait_for(first, "== Night 1")
+    before = read_file_bytes("july.summer")
+    expect run_command(same_summer, input: "go\n") == refusal("another running game has it open")
+    expect read_file_bytes("july.summer") == before
+
+    first.type_text("ada kiowa\n")
+    wait_for(first, "This burns")
+    first.signal(:kill)
+    _ = first.wait_for_exit(1s)
+    resumed = run_command(same_summer).stdout
+    expect resumed.contains("== Day 2 of 28") and resumed.contains("Ada: drives 169 km to Kiowa")
+  })
+}
+
+test "two games at once never play the same night" with scenarios {
+  with_game(() => {
+    _ = run_command(new_summer)
+    scenarios.check_concurrent(
+      same_summer,
+      same_summer,
+      busy: ["another running game"],
+      first_input: "go\ngo\n",
+      second_input: "go\n",
+    )
+  })
+}
+
+test "a command that can't be saved gets no reply, and leaves the file as it was" with scenarios {
+  with_game(() => {
+    game = start_command(new_summer)
+    wait_for(game, "Or help.\n\n")
+    (printed, before) = (game.stdout(), read_file_bytes("july.summer"))
+    scenarios.set_disk_fault(:full)
+    game.type_text(each("go\n", "ada kiowa\n"))
+    expect game.wait_for_exit(1s) == 2 and game.stdout() == printed
+    full = refusal("it can't be written: the disk is full")
+    expect game.stderr() == full.stderr and run_command(same_summer) == full
+    expect read_file_bytes("july.summer") == before
+  })
+}
+
+test "whatever fails, the file holds each command that was answered, and at most one more"
+    with scenarios {
+  with_game(() => {
+    lines = ["ada kiowa s7\n", "go\n"]
+
+    // These are the files after the opening and after each line, when nothing fails.
+    var saves: List<List<u8>?> = [none]
+    for count in 0..=lines.size {
+      _ = run_command("--seed 1 --save {count}", input: lines[..count].join(""))
+      saves.push(read_file_bytes("{count}"))
+    }
+
+    played = simulate(() => run_command(new_summer, input: lines.join("")))
+    answered = ["== Day 1", "This burns", "== Night 1"].count(text => played.stdout.contains(text))
+
+    // A disk that fails again as a save is taken back may keep it, and then the game says so.
+    is_refused = played.exit_code == 2 and not played.stderr.contains("may hold the last command")
+    if is_refused { expect read_file_bytes("july.summer") == saves[answered] }
+    scenarios.power_loss()
+    expect saves[answered..].first_items(2).has(read_file_bytes("july.summer"))
+  })
+}
+
+table Line | text: Str {
+  go       | "go"
+  far      | "ada dunning p8 long"
+  near     | "ben jasper"
+  aim      | "both p8 22:15-04"
+  lens     | "ben long"
+  rest     | "both rest"
+  map      | "map hattie"
+  plan     | "plan"
+  log      | "log"
+  last     | "map last"
+  record   | "record"
+  mistake  | "ada nowhere"
+}
+
+// Fourteen nights would be needed to end the summer.
+type Lines = List<Line> where it.size <= 12
+
+// All that a sitting printed before its last page, which begins with these words.
+fn printed_before(sitting: CommandResult, last_page: Str) -> Text {
+  sitting.stdout.cut_text(last_page).0
+}
+
+test "a sitting for each command gets the replies of a game played straight through" (
+  seed: u32,
+  lines: Lines,
+) with scenarios {
+  with_game(() => {
+    straight = run_command("--seed {seed}", input: lines.map(line => "{line.text}\n").join(""))
+    var replies = printed_before(run_command("--seed {seed} {same_summer}"), "Saved on day")
+    for line in lines {
+      greeting = printed_before(run_command(same_summer), "Saved on day")
+      sitting = printed_before(run_command(same_summer, input: line.text), "Saved on day")
+      replies.add(sitting.strip_prefix(greeting) else panic("it opened another way"))
+    }
+
+    expect replies == printed_before(straight, "== The end of the summer")
   })
 }

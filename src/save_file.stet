@@ -13,6 +13,7 @@ pub type Refusal =
   | already_exists
   | unreadable(FsError)
   | unwritable(FsError)
+  | not_undone(FsError)  // a save failed at its last step, and so did taking it back
   | not_a_save
   | in_use
   | replaced
@@ -95,7 +96,7 @@ fn SaveFile.replace_with(self, contents: [u8]) -> io.File {
     }
 
     publish(draft, contents, target) catch e {
-      @undo(draft, target) catch _ {}  // The first failure is the one to report.
+      @undo(draft, target) catch _ { fail Refusal.not_undone(e.reason) }
       fail e
     }
 
@@ -119,5 +120,9 @@ fn SaveFile.undo(self, draft: io.File, target: Path) {
   if not is_at(draft, target) { return }
 
   // The disk failed after the draft had taken the old file's place.
-  if @held is some(held) { io.save(target, held.contents) } else { io.remove(target) }
+  if @held is some(held) {
+    io.save(target, held.contents)
+  } else {
+    io.remove(target, durable: false)
+  }
 }
