@@ -28,6 +28,8 @@ fn next_line(edit input: io.Reader) -> Text { input.read_line()?.utf8_lossy() el
 fn new_session(seed: u32?) -> Session { Session(seed else u32(Random.below(fresh_seeds))) }
 
 fn play(seed: u32?) {
+  claim never uses files except [io.stdin, io.Reader.read_line]
+
   var session = new_session(seed), input = io.stdin()
   show(session.opening())
   while not session.is_over() { show(session.respond(next_line(edit input))) }
@@ -48,6 +50,24 @@ fn play_saved(name: cli.File, seed: u32?) {
 
 fn respond_and_save(edit session: Session, line: Str, edit file: SaveFile, name: Str) -> Page {
   proved require not session.is_over()
+
+  // There's no reply to print until the summer that the line led to has been saved.
+  claim Session.respond.calls.size == 1
+  claim if succeeds and not session.has_quit {
+    last SaveFile.save_if_changed(_, kept) returned _ and identical(kept, session)
+  }
+
+  // It's the reply of a game that isn't saved, but for `quit`, which shows only the day.
+  claim if succeeds {
+    if session.has_quit {
+      result == farewell(session.game.day(), name)
+    } else {
+      last Session.respond(_, typed) returned page and typed == line and result == page
+    }
+  }
+
+  // A summer that has been quit is never saved, since it couldn't go on.
+  claim before SaveFile.save_if_changed(_, kept) { not kept.has_quit }
 
   reply = session.respond(line)
   if session.has_quit { return farewell(session.game.day(), name) }

@@ -45,6 +45,12 @@ pub proof fn opening_hides_the_weather(a: Session, b: Session) {
   claim if a.opening() returns first and b.opening() returns second { first == second }
 }
 
+pub proof fn reopening_hides_the_weather(a: Session, b: Session) {
+  require expedition.differ_only_in_weather(a.game, b.game), not a.game.is_over()
+
+  claim if a.reopening() returns first and b.reopening() returns second { first == second }
+}
+
 proof fn map_hides_the_weather(a: Expedition, b: Expedition, forecaster: Forecaster) {
   require expedition.differ_only_in_weather(a, b)
 
