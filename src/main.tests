@@ -1,4 +1,5 @@
 // These tests run the real main on a simulated machine.
+import file_details
 import server/scenarios {
   CommandResult, HostProcess, read_file, read_file_bytes, run_command, start_command, write_file,
 }
@@ -58,6 +59,13 @@ fn refusal(problem: Str, name: Str = "july.summer") -> CommandResult {
   CommandResult { exit_code: 2, stderr: "sprites: {name}: {problem}\n" }
 }
 
+test "the help describes saving" with scenarios {
+  with_game(() => {
+    expect run_command("--help").stdout.contains("--save FILE  save the summer")
+  })
+}
+
+// This holds what each of the sittings below prints.
 const sittings: [u8] = embed "golden/sittings.txt"
 
 test "a summer is played in four sittings, and then shows only its ending" with scenarios {
@@ -114,6 +122,17 @@ test "a file that isn't a whole save is refused, and left as it was" with scenar
     expect run_command("--save notes.txt", input: "go\n")
       == refusal("it isn't a saved summer, or it's damaged", "notes.txt")
     expect read_file_bytes("notes.txt") == contents
+  })
+}
+
+test "a read-only save is refused at the start, unless its summer is over" with scenarios {
+  is_over = each(true, false)
+  with_game(() => {
+    _ = run_command(new_summer, input: "go\n".repeat(if is_over { 14 } else { 13 }))
+    writable = run_command(same_summer)
+    scenarios.main_host().run_function(() => file_details.chmod("july.summer", 0o444))
+    expect run_command(same_summer)
+      == if is_over { writable } else { refusal("it can't be written: access is denied") }
   })
 }
 
