@@ -1,7 +1,9 @@
 # Notes
 
 ## Open questions
-None.
+- Rule 11 has one gap. If the disk fails at a save's very last step, the game puts the old file back.
+  If that fails too, FILE may hold the whole summer from just after the unanswered command, and the
+  refusal says so. Forcing the old bytes onto such a disk could lose the summer. Is that right?
 
 ## What must always hold
 1. A camera records a flash only when it's in frame with a clear line of sight.
@@ -49,12 +51,15 @@ moon, fuel, sleep, pairs and grants. These aren't there:
 - The end of the input is the same as `quit`, which never asks for confirmation.
 
 With `--save FILE`:
-- A new summer is saved before its opening is printed, and each accepted order and `go` before its
-  reply.
 - Leaving an unfinished summer says only which day it's saved on, and not the seed.
 - Going on shows the map, and then the plan if a crew has a drive or a watch ordered. A lens or
   hours alone are kept, but bring no plan.
-- A finished summer prints only its ending.
-- A refusal is one line on standard error that names FILE, and exit code 2. The causes are `--seed`
-  with a FILE that exists, a FILE that can't be read or isn't a whole saved summer, one that another
-  running game has open, and one that can't be written. Missing folders aren't made.
+- A refusal is one line on standard error that names FILE, and the command gets no reply.
+- An unfinished summer that can't be written is refused as it's opened. A finished one still shows
+  its ending.
+- A command that changes nothing writes nothing, and neither does `quit`.
+- If FILE is removed during a game, the next save makes it again. If another file has taken its
+  name, that one is left alone and the command is refused.
+- If FILE is a symbolic link, the file that it leads to is saved. A copy of FILE, or a hard link to
+  it, is a summer of its own.
+- A kill during a save may leave a hidden file beside FILE, which the next save removes.

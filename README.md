@@ -10,8 +10,9 @@ that both crews catch from different angles scores, and each week's points earn 
 ## Running it
 
     stet build
-    tmp/main             # a new summer
-    tmp/main --seed 1    # the same weather each time
+    tmp/main                       # a new summer
+    tmp/main --seed 1              # the same weather each time
+    tmp/main --save july.summer    # a summer that you can leave, and go on with another day
 
 With `--seed 1`, type these lines for a first night. It catches one pair, and you can do better.
 
@@ -22,6 +23,20 @@ With `--seed 1`, type these lines for a first night. It catches one pair, and yo
 
 `help` lists the commands, and `rules` gives the numbers. Watch `record`: once you know how a
 forecaster errs, you can risk the narrow long lens, which reaches farther.
+
+## Saving a summer
+
+With `--save FILE`, each order and each night is saved before you see its reply. So you can leave by
+`quit`, Ctrl-D or closing the terminal, and nothing is lost or undone. Start with the same option
+to go on where you were. A finished summer shows only its ending. If there's no FILE yet, a new
+summer starts, from `--seed` if you give one. Without `--save`, the game touches no file.
+
+The game says what's wrong, exits with 2 and leaves FILE as it was if:
+
+- you give `--seed` and FILE exists
+- FILE can't be read, or isn't a whole, undamaged save
+- another running game has FILE open
+- FILE can't be written, at the start or later. Its folder has to exist, and be writable too.
 
 ## What's proved
 
@@ -51,6 +66,10 @@ forecaster errs, you can risk the narrow long lens, which reaches farther.
   different angles. A grant is 150 L, and 1 L a point.
 - The expedition is over exactly when 28 nights have passed or a second grant is missed. Play goes
   on until then, unless you quit.
+- A save's bytes read back as exactly the game that was saved, and are refused if any one byte is
+  changed. In a saved summer, a command's reply is the one that it would get without `--save`, and
+  isn't ready until the call that saves the game has succeeded. `quit` shows only the day and the
+  file's name, and going on with an unfinished summer gives away neither its weather nor its seed.
 
 ## Where the proofs stop
 
@@ -71,6 +90,10 @@ weather or playing a night ahead.
 - Making the weather and the forecasts, including that no forecaster tells the truth on any night.
 - Which of a forecaster's calls count as hits, and how far off they were.
 - Reading commands, the replies to mistakes, and that a valid order is accepted.
+- All that a save does on the disk: that it's whole and lasts, that a second game is kept out, and
+  that a refused file isn't changed. A simulation kills the game, cuts the power and fails the disk
+  as it saves, and another runs two games at once. A script tries a real disk.
+- That a save that's cut short is refused, and that several sittings print what one would.
 - All that's printed. One test types in whole summers, and keeps its own accounts of fuel, sleep,
   points and grants from the text, including the "Next grant" line. Others check the maps, outlook,
   records, scouting, plans and logs on every day of a few summers. A saved transcript of the first
