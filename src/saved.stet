@@ -33,10 +33,5 @@ pub proof fn a_changed_byte_is_refused(saved: [u8], damaged: [u8], at: Size, byt
   claim decode(saved) is none or decode(damaged) is none
 
   end = saved.size - 4
-  if at < end {
-    crc.crc32_shows_change(0, saved[..end], at, byte)
-    prove damaged[..end] == saved[..end].with_item_at(at, byte)
-  } else if end >= 0 {
-    prove damaged[..end] == saved[..end]
-  }
+  if at < end { crc.crc32_shows_change(0, saved[..end], at, byte) }
 }
