@@ -1,9 +1,7 @@
 # Notes
 
 ## Open questions
-- Rule 11 has one gap. If the disk fails at a save's very last step, the game puts the old file back.
-  If that fails too, FILE may hold the whole summer from just after the unanswered command, and the
-  refusal says so. Forcing the old bytes onto such a disk could lose the summer. Is that right?
+None.
 
 ## What must always hold
 1. A camera records a flash only when it's in frame with a clear line of sight.
@@ -18,9 +16,14 @@
    command but `quit` gets the same reply, wherever I stopped.
 10. Stopping a saved game, in any way, never loses a command that was answered, and never lets me
     play a night again.
-11. A file that's refused is never changed.
+11. A file that's refused is never changed. This has one limit. If the disk fails at a save's very
+    last step, the game puts the old file back. If that fails too, FILE may hold the whole summer
+    from just after the unanswered command, and the refusal says so.
 12. A pair scores by its printed degrees. By where the crews and the flash really are, that's nothing
     below 19 degrees, single from 21 to 59, and double from 61.
+13. After `undo`, both crews' orders and the plan are exactly as they were before the order that it
+    took back.
+14. If I never type `undo`, it makes no difference to any reply but `help`.
 
 ## Other rules
 The game's `rules` command (src/manual.stet) gives the numbers for lenses, range, cloud, hills, the
@@ -44,6 +47,9 @@ moon, fuel, sleep, pairs and grants. These aren't there:
 - A drive without enough sleep is refused, but a watch just ends when the sleep runs out.
 - A camera can't be pointed at the square that it stands in.
 - If an order for both crews is refused for one, it changes neither.
+- `undo` can't take back a night, or the orders of a night that has passed (rules 6 and 10).
+- For `undo`, an order counts if it changed either crew's town, square, lens or hours, even where
+  the plan reads the same, as it does for a lens with no square to watch.
 - The log lists every flash, even those that nobody was awake for. Where a miss has several causes,
   it gives the first of: under the storm, out of frame, too close, hills, cloud, too far, moonlight.
 - The angle of a pair is measured at the flash, to the nearest degree. Opposite sides count as wide.
@@ -54,6 +60,8 @@ With `--save FILE`:
 - Leaving an unfinished summer says only which day it's saved on, and not the seed.
 - Going on shows the map, and then the plan if a crew has a drive or a watch ordered. A lens or
   hours alone are kept, but bring no plan.
+- `undo` reaches tonight's orders from earlier sittings too (rule 9). A file that was saved before
+  the game had `undo` keeps its orders, but only those given since can be taken back.
 - A refusal is one line on standard error that names FILE, and the command gets no reply.
 - An unfinished summer that can't be written is refused as it's opened. A finished one still shows
   its ending.
