@@ -11,6 +11,7 @@ pub type Command =
   | forecast_map(Forecaster)
   | scout(Square)
   | order(List<Name>, Change)
+  | undo
   | plan
   | go
   | log
@@ -53,6 +54,7 @@ pub fn parse(line: Str) -> Command {
     ["ada", ..] => :order([:ada], parse_change(words[1..]))
     ["ben", ..] => :order([:ben], parse_change(words[1..]))
     ["both", ..] => :order([:ada, :ben], parse_change(words[1..]))
+    ["undo"] => :undo
     ["plan"] => :plan
     ["go"] => :go
     ["log"] => :log

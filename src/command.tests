@@ -7,6 +7,7 @@ test parse {
   "map 2"      => :forecast_map(:model)
   "map last"   => :last_map
   "scout K3"   => :scout(k3)
+  "Undo"       => :undo
 }
 
 expect parse("both k3") == :order([:ada, :ben], Change { aim: k3 })
@@ -34,7 +35,7 @@ test "any orders can be typed in the words that the game prints for them" (
 }
 
 test "mistakes" {
-  expect parse(each("dance", "go now", "é")) fails :unknown_command
+  expect parse(each("dance", "go now", "undo last", "é")) fails :unknown_command
   expect parse(each("map 4", "map a b")) fails :unknown_map
   expect parse(each("scout", "scout z9", "scout a1 a2")) fails :no_square
   expect parse("ada") fails :no_orders

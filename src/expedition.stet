@@ -20,6 +20,7 @@ pub type Expedition {
   pub readonly trips: [Itinerary; 2],  // the plan for tonight
   pub readonly mornings: List<Morning> = [],
   pub readonly reviews: List<Review> = [],
+  pub readonly earlier_orders: List<[Orders; 2]> = [],  // tonight's, before each change to them
 }
   // Nothing that the player does changes any night's weather, or its forecasts.
   claim every method { has_same_weather(self, old self) }
@@ -29,6 +30,13 @@ pub type Expedition {
     and @crews[1].itinerary(@orders[1]) == @trips[1]
   claim @trips[0].liters + @trips[1].liters <= @fuel
   claim @trips[0].sleep_spent <= @crews[0].sleep and @trips[1].sleep_spent <= @crews[1].sleep
+
+  // There's enough for any orders that `undo` could bring back, too.
+  claim every earlier in @earlier_orders {
+    @crews[0].itinerary(earlier[0]) is some(first)
+      and @crews[1].itinerary(earlier[1]) is some(second)
+      and first.liters + second.liters <= @fuel
+  }
 
 pub Expedition is Bytes
 
@@ -43,6 +51,7 @@ pub spec fn differ_only_in_weather(a: Expedition, b: Expedition) -> Bool {
     and a.crews == b.crews
     and a.orders == b.orders
     and a.trips == b.trips
+    and a.earlier_orders == b.earlier_orders
     and identical(a.mornings, b.mornings)
     and identical(a.reviews, b.reviews)
 }
@@ -158,7 +167,12 @@ pub fn points_of(mornings: [Morning]) -> Size {
 pub fn Expedition.give_orders(edit self, orders: [Orders; 2]) {
   claim if fails { identical(self, old self) }
   claim if succeeds {
-    identical(self, Expedition { ..old self, orders, trips: @trips })
+    identical(self, Expedition {
+      ..old self,
+      orders,
+      trips: @trips,
+      earlier_orders: @earlier_orders,
+    })
   }
 
   claim succeeds
@@ -169,8 +183,17 @@ pub fn Expedition.give_orders(edit self, orders: [Orders; 2]) {
   trips = plan(@crews, orders)
   needed = trips[0].liters + trips[1].liters
   if needed > @fuel { fail Refusal.too_little_fuel(needed) }
+  if orders != @orders { @earlier_orders.push(@orders) }
   @orders = orders
   @trips = trips
+}
+
+// Goes back to the orders before tonight's last change. Returns false if there are none.
+pub fn Expedition.take_back_order(edit self) -> Bool {
+  orders = @earlier_orders.pop() else return false
+  @trips = plan(@crews, orders) catch _ { panic("these orders were accepted earlier today") }
+  @orders = orders
+  true
 }
 
 pub fn Expedition.pass_night(edit self) {
@@ -216,6 +239,7 @@ pub fn Expedition.pass_night(edit self) {
   @crews = crews
   @orders = orders
   @trips = trips
+  @earlier_orders.clear()
   @mornings.push(morning)
 
   nights = @mornings.size

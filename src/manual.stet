@@ -32,6 +32,7 @@ pub const help = """
     ben long        use the long lens, or go back to the wide one
     both 23-03      watch only from 23:00 to 03:00, which saves sleep
     ada rest        cancel her orders. With a town, drive there and go to bed
+    undo            take back the last order
     plan            the cost of tonight's orders, and what they might catch
   Then
     go              let the night pass. A crew with no square to watch rests

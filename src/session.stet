@@ -105,6 +105,7 @@ fn Session.obey(edit self, typed: Command) -> Page {
     :forecast_map(forecaster) => briefing.forecast_map(@game, forecaster)
     :scout(square) => planning.scout(@game, square)
     :order(names, change) => order(edit @game, names, change)
+    :undo => undo(edit @game)
     :plan => planning.plan(@game)
     :go => go(edit @game, @seed)
     :log => logbook.morning_log(@game)
@@ -180,6 +181,14 @@ fn changed_orders(
   }
 
   orders
+}
+
+fn undo(edit game: Expedition) -> Page {
+  if not game.take_back_order() { return Page.of("There's no order to take back.") }
+  var page = Page.of("Order taken back.")
+  page.blank()
+  page.add_lines(planning.plan(game).lines)
+  page
 }
 
 fn go(edit game: Expedition, seed: u32) -> Page {

@@ -80,6 +80,7 @@ table Line | text: Str {
   near     | "ben jasper"
   aim      | "both p8 22-04"
   rest     | "both rest"
+  undo     | "undo"
   rules    | "rules"
   help     | "help"
 }
