@@ -97,6 +97,34 @@ test "going on shows the plan just when a crew has a drive or a watch" with scen
   })
 }
 
+test "undo reaches the orders of earlier sittings, and is saved itself" with scenarios {
+  with_game(() => {
+    _ = run_command(new_summer, input: "ada kiowa s7\n")
+    before = read_file_bytes("july.summer")
+    _ = run_command(same_summer, input: "both otis long\nboth rest\n")
+    expect run_command(same_summer, input: "undo\n").stdout
+      .contains("Order taken back.\n\nAda: drives 538 km to Otis")
+    expect run_command(same_summer, input: "undo\n").stdout
+      .contains("Order taken back.\n\nAda: drives 169 km to Kiowa")
+    expect read_file_bytes("july.summer") == before
+  })
+}
+
+// The last version without `undo` saved this, after the lines in the test below. Don't renew it.
+const before_undo: [u8] = embed "golden/before_undo.summer"
+
+test "a save from before undo goes on, and only newer orders can be taken back" with scenarios {
+  with_game(() => {
+    _ = run_command(new_summer, input: "ada kiowa s7\nben otis s7 22-04\ngo\nada lamar r6 long\n")
+    write_file("old.summer", before_undo)
+    lines = "log\nada rest\nundo\n"
+    newer = printed_before(run_command(same_summer, input: lines), "Saved on day")
+    older = run_command("--save old.summer", input: "{lines}undo\n")
+    expect newer.contains("Order taken back.\n\nAda: drives 200 km to Lamar")
+    expect printed_before(older, "Saved on day") == "{newer}There's no order to take back.\n\n"
+  })
+}
+
 test "a seed is refused for a file that exists, whatever is in it" with scenarios {
   with_game(() => {
     if each(true, false) { _ = run_command(new_summer) } else { write_file("july.summer", "") }
@@ -184,10 +212,11 @@ test "two games at once never play the same night" with scenarios {
 test "a command that can't be saved gets no reply, and leaves the file as it was" with scenarios {
   with_game(() => {
     game = start_command(new_summer)
-    wait_for(game, "Or help.\n\n")
+    game.type_text("ben otis\n")
+    wait_for(game, "leaves 200 L.\n\n")
     (printed, before) = (game.stdout(), read_file_bytes("july.summer"))
     scenarios.set_disk_fault(:full)
-    game.type_text(each("go\n", "ada kiowa\n"))
+    game.type_text(each("go\n", "ada kiowa\n", "undo\n"))
     expect game.wait_for_exit(1s) == 2 and game.stdout() == printed
     full = refusal("it can't be written: the disk is full")
     expect game.stderr() == full.stderr and run_command(same_summer) == full
@@ -225,6 +254,7 @@ table Line | text: Str {
   aim      | "both p8 22:15-04"
   lens     | "ben long"
   rest     | "both rest"
+  undo     | "undo"
   map      | "map hattie"
   plan     | "plan"
   log      | "log"

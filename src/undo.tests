@@ -1,4 +1,5 @@
 // Takes back orders, by the lines that a player types.
+import ./saved
 import ./session { Session }
 
 const no_order = "There's no order to take back."
@@ -63,4 +64,47 @@ test "an order that's refused for fuel doesn't count" {
 test "a night that has passed can't be taken back, and nor can its orders" {
   said = replies(["ada kiowa s7", "ben otis", "go", "plan", "undo", "ada rush", "undo", "undo"])
   expect said[4] == no_order and said[6..] == [taken_back(said[3]), no_order]
+}
+
+table Step | text: Str {
+  undo     | "undo"
+  capitals | "UNDO"
+  far      | "ada tipton p8 long"
+  farther  | "both alder"
+  near     | "ben jasper"
+  aim      | "both p8 22:15-04"
+  own_town | "both l12"
+  lens     | "ben long"
+  wide     | "both wide"
+  rest     | "both rest"
+  mistake  | "ada nowhere"
+  scout    | "scout k7"
+  go       | "go"
+}
+
+type Steps = List<Step> where it.size <= 40
+
+// The model never types `undo`. It keeps a copy of the whole game from before each order.
+test "undo gives the game in which the order was never typed" (seed: u32, steps: Steps) {
+  var played = Session(seed), model = Session(seed), copies = List<Session>()
+  for step in steps {
+    if played.is_over() { break }
+    said = played.respond(step.text).text()
+    if step is not :undo | :capitals {
+      before = model
+      expect said == model.respond(step.text).text()
+      if step is :go {
+        copies.clear()
+      } else if model.game.orders != before.game.orders {
+        copies.push(before)
+      }
+    } else if copies.pop() is some(before) {
+      model = before
+      expect said == taken_back(model.respond("plan").text())
+    } else {
+      expect said == no_order
+    }
+
+    expect saved.encode(played) == saved.encode(model)
+  }
 }

@@ -27,3 +27,9 @@ wait $!
 # A summer spent in bed ends by itself.
 yes go | head -n 100 | "$PROGRAM" --seed 4294967295 > out
 grep -q 'In 14 nights and 0 km' out
+
+# There's no limit to how many orders can be taken back.
+{ yes 'ada long
+ada wide' | head -n 100000; yes undo | head -n 100001; } | "$PROGRAM" --seed 1 > out
+[ "$(grep -c 'Order taken back' out)" = 100000 ]
+[ "$(grep -c "There's no order to take back" out)" = 1 ]

@@ -51,3 +51,12 @@ is_refused "pipe: it can't be read" --save pipe
 dd if=/dev/null of=huge bs=1048576 seek=100000 2> /dev/null
 is_refused "huge: it isn't a saved summer" --save huge
 rm huge
+
+# A long afternoon's orders can all be taken back in the next sitting, which leaves no trace of them.
+"$PROGRAM" --seed 1 --save long < /dev/null > played
+cp long before
+yes 'ada long
+ada wide' | head -n 300 | "$PROGRAM" --save long > played
+yes undo | head -n 301 | "$PROGRAM" --save long > played
+[ "$(grep -c 'Order taken back' played)" = 300 ]
+cmp before long
