@@ -20,7 +20,9 @@ pub type Expedition {
   pub readonly trips: [Itinerary; 2],  // the plan for tonight
   pub readonly mornings: List<Morning> = [],
   pub readonly reviews: List<Review> = [],
-  pub readonly earlier_orders: List<[Orders; 2]> = [],  // tonight's, before each change to them
+
+  // Tonight's orders before each change to them. It's private, so that no page can depend on it.
+  earlier_orders: List<[Orders; 2]> = [],
 }
   // Nothing that the player does changes any night's weather, or its forecasts.
   claim every method { has_same_weather(self, old self) }
@@ -67,6 +69,7 @@ pub fn Expedition.new(seed: u32) -> Expedition {
   claim result.weather == summer.make_weather(seed)
   claim result.forecasts == forecast.forecast_summer(seed, result.weather.map(night => night.sky))
   claim result.mornings.is_empty() and result.reviews.is_empty() and result.fuel == 220
+  claim not has_an_order_to_take_back(result)
 
   weather = summer.make_weather(seed)
   forecasts = forecast.forecast_summer(seed, weather.map(night => night.sky))
@@ -175,6 +178,13 @@ pub fn Expedition.give_orders(edit self, orders: [Orders; 2]) {
     })
   }
 
+  // Only orders that change something can be taken back.
+  claim if @orders == old @orders {
+    identical(self, old self)
+  } else {
+    @earlier_orders == old @earlier_orders + [old @orders]
+  }
+
   claim succeeds
     == ((old @crews)[0].itinerary(orders[0]) is some(first)
       and (old @crews)[1].itinerary(orders[1]) is some(second)
@@ -188,8 +198,24 @@ pub fn Expedition.give_orders(edit self, orders: [Orders; 2]) {
   @trips = trips
 }
 
+pub spec fn has_an_order_to_take_back(game: Expedition) -> Bool { game.earlier_orders.size > 0 }
+
+// The games differ just by one change of orders, which `later` can take back.
+pub spec fn is_one_order_later(later: Expedition, earlier: Expedition) -> Bool {
+  later.earlier_orders == earlier.earlier_orders + [earlier.orders]
+    and has_same_weather(later, earlier)
+    and later.fuel == earlier.fuel
+    and later.crews == earlier.crews
+    and identical(later.mornings, earlier.mornings)
+    and identical(later.reviews, earlier.reviews)
+}
+
 // Goes back to the orders before tonight's last change. Returns false if there are none.
 pub fn Expedition.take_back_order(edit self) -> Bool {
+  claim never panics
+  claim result == has_an_order_to_take_back(old self)
+  claim if result { is_one_order_later(old self, self) } else { identical(self, old self) }
+
   orders = @earlier_orders.pop() else return false
   @trips = plan(@crews, orders) catch _ { panic("these orders were accepted earlier today") }
   @orders = orders
@@ -210,6 +236,9 @@ pub fn Expedition.pass_night(edit self) {
   claim every i in 0..2 {
     @orders[i] == (Orders { town: @crews[i].town }) and @trips[i].watch is none
   }
+
+  // Orders that have been carried out can't be taken back.
+  claim not has_an_order_to_take_back(self)
 
   // The night costs just what its plan said.
   claim every i in 0..2 {

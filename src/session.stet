@@ -1,5 +1,5 @@
 // The conversation with the player: a line comes in, and a page goes out.
-part session_rules
+part session_rules, undo_rules
 
 import bytes { Bytes }
 import ./briefing
@@ -86,15 +86,21 @@ fn Session.obey(edit self, typed: Command) -> Page {
   proved require not @is_over()
 
   // `go` passes just one night, under the orders that were given. Nothing else costs anything, and
-  // only an order changes the plan.
+  // only an order or `undo` changes the plan.
   claim match typed {
     :go => @game.day() == (old @game).day() + 1
       and @game.mornings[(old @game).day()].trips == (old @game).trips
+      and not expedition.has_an_order_to_take_back(@game)
     :order(names, change) => is_taken_whole_or_not_at_all(old @game, @game, names, change)
       and @game.fuel == (old @game).fuel
       and @game.crews == (old @game).crews
       and identical(@game.mornings, (old @game).mornings)
       and identical(@game.reviews, (old @game).reviews)
+    :undo => if expedition.has_an_order_to_take_back(old @game) {
+      expedition.is_one_order_later(old @game, @game)
+    } else {
+      identical(@game, old @game)
+    }
     else => identical(@game, old @game)
   }
 
