@@ -21,13 +21,17 @@ With `--seed 1`, type these lines for a first night. It catches one pair, and yo
     ben otis s7 22-04
     go
 
+`undo` takes back your last order, for both crews if it named both, and shows the plan. Type it again
+for the one before, as far back as the day's first. An order that was refused or changed nothing
+doesn't count. There's no redo, and `go` is final.
+
 `help` lists the commands, and `rules` gives the numbers. Watch `record`: once you know how a
 forecaster errs, you can risk the narrow long lens, which reaches farther.
 
 ## Saving a summer
 
-With `--save FILE`, each order and each night is saved before you see its reply. So you can leave by
-`quit`, Ctrl-D or closing the terminal, and nothing is lost or undone. Start with the same option
+With `--save FILE`, each order, `undo` and night is saved before you see its reply. So you can leave
+by `quit`, Ctrl-D or closing the terminal, and nothing is lost or undone. Start with the same option
 to go on where you were. A finished summer shows only its ending. If there's no FILE yet, a new
 summer starts, from `--seed` if you give one. Without `--save`, the game touches no file.
 
@@ -37,6 +41,9 @@ The game says what's wrong, exits with 2 and leaves FILE as it was if:
 - FILE can't be read, or isn't a whole, undamaged save
 - another running game has FILE open
 - FILE can't be written, at the start or later. Its folder has to exist, and be writable too.
+
+That has one limit. If the disk fails at a save's last step, and again as the old file is put back,
+FILE may hold the command that wasn't answered. The game then says so.
 
 ## What's proved
 
@@ -56,6 +63,9 @@ The game says what's wrong, exits with 2 and leaves FILE as it was if:
   tomorrow. A track record counts as many real storms as the past nights had.
 - A drive is refused for fuel or sleep exactly when there's too little, and that refusal changes
   nothing. An order is taken whole or not at all, and lasts for one night.
+- After an order that changed a crew's orders, `undo` brings back the whole game as it was, with its
+  orders, its plan and what's left to take back. Any other order changes nothing, and nor does
+  looking at things. A new day has nothing to take back, and then `undo` changes nothing.
 - Only `go` passes a night or costs anything. A night costs just what was planned, which is never
   more than you have.
 - A pair's points follow from its sprite and the degrees in its log entry: none below 20, and double
@@ -90,6 +100,7 @@ weather or playing a night ahead.
 - Making the weather and the forecasts, including that no forecaster tells the truth on any night.
 - Which of a forecaster's calls count as hits, and how far off they were.
 - Reading commands, the replies to mistakes, and that a valid order is accepted.
+- What `undo` prints, and that saves from before there was `undo` still open.
 - All that a save does on the disk: that it's whole and lasts, that a second game is kept out, and
   that a refused file isn't changed. A simulation kills the game, cuts the power and fails the disk
   as it saves, and another runs two games at once. A script tries a real disk.
