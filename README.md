@@ -59,13 +59,15 @@ FILE may hold the command that wasn't answered. The game then says so.
 - The real weather stays hidden. If two games differ only in their real weather, they open alike,
   and every command but `go` gets the same reply in both. So does `go`, if that night's weather is
   the same. No such reply depends on the seed until the game ends.
-- The forecasts that the pages are handed are the ones made for tonight, and the Bureau's for
-  tomorrow. A track record counts as many real storms as the past nights had.
+- Each afternoon's forecasts are the ones made for that night, and the outlook is from the Bureau's
+  for the next. A track record counts as many real storms as the past nights had.
 - A drive is refused for fuel or sleep exactly when there's too little, and that refusal changes
-  nothing. An order is taken whole or not at all, and lasts for one night.
-- After an order that changed a crew's orders, `undo` brings back the whole game as it was, with its
-  orders, its plan and what's left to take back. Any other order changes nothing, and nor does
-  looking at things. A new day has nothing to take back, and then `undo` changes nothing.
+  nothing. An order lasts for one night.
+- An order is taken whole or not at all. What's proved is that it reaches all the crews that it
+  names or none. That they get the town, square, lens and hours that you typed is only tested.
+- After an order that changed something, `undo` brings back the whole game as it was, with its
+  orders, its plan and what's left to take back. Looking at things doesn't count, and nor does an
+  order that's refused or changes nothing. At the start of a day, `undo` does nothing.
 - Only `go` passes a night or costs anything. A night costs just what was planned, which is never
   more than you have.
 - A pair's points follow from its sprite and the degrees in its log entry: none below 20, and double
@@ -73,33 +75,41 @@ FILE may hold the command that wasn't answered. The game then says so.
   rounding: none below 19 degrees, single from 21 to 59, and double from 61.
 - The points toward the next grant, and those that a review counts, are just that week's.
 - Fuel comes only from a weekly review that meets its target, and never without a pair from
-  different angles. A grant is 150 L, and 1 L a point.
+  different angles. A grant is 150 L, and 1 L a point, but the fourth brings no fuel.
 - The expedition is over exactly when 28 nights have passed or a second grant is missed. Play goes
   on until then, unless you quit.
 - A save's bytes read back as exactly the game that was saved, and are refused if any one byte is
-  changed. In a saved summer, a command's reply is the one that it would get without `--save`, and
-  isn't ready until the call that saves the game has succeeded. `quit` shows only the day and the
-  file's name, and going on with an unfinished summer gives away neither its weather nor its seed.
+  changed.
+- With `--save`, each command but `quit` gets the reply that it would get without, and only once
+  saving has reported success. That every change is really written to FILE is only tested.
+- Leaving an unfinished saved summer shows only the day and the file's name. Going on with it gives
+  away neither its weather nor its seed.
 
 ## Where the proofs stop
 
-They're about the game's values, and not the words for them. They say that a page hides the real
-weather, but not that it prints the right figures. They take the forecasts as they were made, so
-they wouldn't notice a forecaster who just told the truth. They also take as given the compass
-points, the tangents of those four angles, that a pair's printed degrees are the nearest ones, which
-hills stand by a town, the moon's phase and path, the shortest drives, and the ranges and widths
-that the lenses have.
+They cover what each command does once it reaches the game. Reading your line and passing on just
+that command is partly left to tests, so the proofs wouldn't notice if `plan` also ran `undo`.
 
-They cover only calls that return. Arithmetic and indexes that aren't proved safe are checked at
-run time. The limits in package.stet, which the compiler checks, keep the pages from remaking the
-weather or playing a night ahead.
+They say that a reply hides the real weather, but not that it prints the right words and figures.
+They take the forecasts as they were made, so they wouldn't notice a forecaster who just told the
+truth. They also take as given:
+
+- the compass points, and the tangents of 19, 21, 59 and 61 degrees
+- that a pair's printed degrees are the nearest ones
+- which hills stand by a town, and the shortest drives
+- the moon's phase and path
+- how wide each lens is, and how near and far it sees each kind of sprite
+
+They don't rule out a crash. Arithmetic and indexes that aren't proved safe are checked at run time.
+The limits in package.stet, which the compiler checks, keep the maps, plans and logs from remaking
+the weather or playing a night ahead.
 
 ## What's only tested
 
 - All that the proofs take as given, above.
 - Making the weather and the forecasts, including that no forecaster tells the truth on any night.
 - Which of a forecaster's calls count as hits, and how far off they were.
-- Reading commands, the replies to mistakes, and that a valid order is accepted.
+- Reading commands and passing them on, the replies to mistakes, and that a valid order is accepted.
 - What `undo` prints, and that saves from before there was `undo` still open.
 - All that a save does on the disk: that it's whole and lasts, that a second game is kept out, and
   that a refused file isn't changed. A simulation kills the game, cuts the power and fails the disk
