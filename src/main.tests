@@ -1,8 +1,10 @@
 // These tests run the real main on a simulated machine.
+import file_changes
 import file_details
 import server/scenarios {
   CommandResult, HostProcess, read_file, read_file_bytes, run_command, start_command, write_file,
 }
+import ./saved
 
 fn with_game(scene: fn()) { scenarios.run(main, autostart: false, scene) }
 
@@ -285,5 +287,44 @@ test "a sitting for each command gets the replies of a game played straight thro
     }
 
     expect replies == printed_before(straight, "== The end of the summer")
+  })
+}
+
+// As `cp` or `>` does, this writes into the file that's there.
+fn copy_onto_save(contents: [u8]) {
+  scenarios.main_host().run_function(() => file_changes.create("july.summer").add(contents))
+}
+
+fn summer_on_day(day: Int) -> List<u8> {
+  var session = Session(2)
+  for _ in 1..day { _ = session.respond("go") }
+  saved.encode(session)
+}
+
+const replaced = "it can't be written: another file has been put in its place"
+
+// Returns once the game has shown its first day.
+fn start_game(arguments: Str = new_summer) -> HostProcess {
+  game = start_command(arguments)
+  wait_for(game, "Or help.\n\n")
+  game
+}
+
+// Ends the input after these lines. The result leaves out what had been printed before them.
+fn finish(game: HostProcess, lines: Str) -> CommandResult {
+  printed = game.stdout().size
+  game.type_text(lines)
+  game.close_input()
+  exit_code = game.wait_for_exit(1s) else panic("it's still running")
+  CommandResult { exit_code, stdout: game.stdout()[printed..], stderr: game.stderr() }
+}
+
+test "what's copied onto the file during a game is left, and the order refused" with scenarios {
+  with_game(() => {
+    game = start_game()
+    other = if each(true, false) { summer_on_day(10) } else { copy "notes\n".bytes }
+    copy_onto_save(other)
+    expect finish(game, "ada kiowa\n") == refusal(replaced)
+    expect read_file_bytes("july.summer") == other
   })
 }
