@@ -73,3 +73,16 @@ test "a save that fails at any step leaves the file as it was" {
 
   expect step > 0 and io.read("july") == saved.encode(on_day(2))
 }
+
+test "a copy with the same bytes is saved over, unless another game has opened it" {
+  var file = holding(on_day(1))
+  io.save("july", io.read("july"))
+  other = open("july")
+  expect file.save(on_day(2)) fails Refusal.in_use
+  expect io.read("july") == saved.encode(on_day(1))
+
+  _ = take other
+  file.save(on_day(2))
+  expect io.read("july") == saved.encode(on_day(2))
+  expect open("july") fails Refusal.in_use
+}
