@@ -41,9 +41,14 @@ The game says what's wrong, exits with 2 and leaves FILE as it was if:
 - FILE can't be read, or isn't a whole, undamaged save
 - another running game has FILE open
 - FILE can't be written, at the start or later. Its folder has to exist, and be writable too.
+- it's about to save, and FILE holds anything but what this game last saved there
 
-That has one limit. If the disk fails at a save's last step, and again as the old file is put back,
-FILE may hold the command that wasn't answered. The game then says so.
+That has these limits:
+
+- If the disk fails at a save's last step, and again as the old file is put back, FILE may hold the
+  command that wasn't answered. The game then says so.
+- The game checks FILE just before it replaces it. What another program writes at that very instant
+  is lost, and so is what it writes later if it had FILE open from before the save.
 
 ## What's proved
 

@@ -84,19 +84,52 @@ pub fn SaveFile.save_if_changed(edit self, session: Session) {
   if not (@held is some(held) and held.contents == saved.encode(session)) { @save(session) }
 }
 
-fn SaveFile.replace_with(self, contents: [u8]) -> io.File {
-  is_there = @held is some(held) and is_at(held.locked, @path)
-  if @held is not none and not is_there and exists(@path) { fail Refusal.replaced }
+// Returns false if the file is gone, and refuses one that holds anything but this game's last save.
+fn SaveFile.is_still_there(self) -> Bool {
+  there = io.stat(@path) else return false
+  held = @held else fail Refusal.in_use  // This summer is new, and another game has made the file.
+  is_ours = if there.is_same_file(held.locked.stat()) {
+    holds(held.locked, held.contents)
+  } else {
+    there.kind is :file and holds(file_details.open_regular_file(@path), held.contents)
+  }
+
+  if not is_ours { fail Refusal.replaced }
+  true
+}
+
+fn holds(file: io.File, contents: [u8]) -> Bool {
+  file.size() == contents.size and file.read_exact(0, contents.size) == contents
+}
+
+// Like `is_still_there`, but if a copy of the last save has taken the name, the lock moves to that.
+fn SaveFile.is_still_held(edit self) -> Bool {
+  if not @is_still_there() { return false }
+  if @held is some(held) and not is_at(held.locked, @path) {
+    found = lock_and_read(@path)
+    if found.contents != held.contents { fail Refusal.replaced }
+    @held = found
+  }
+
+  true
+}
+
+fn SaveFile.replace_with(edit self, contents: [u8]) -> io.File {
+  overwrite: system.Overwrite = if @is_still_held() { :writable } else { :nothing }
   target = file_details.resolve_link(@path)
   file_details.with_parent(target, (folder, name) => {
-    overwrite: system.Overwrite = if is_there { :writable } else { :nothing }
     draft = match Disk.draft(folder.handle, name, overwrite, 0o666) {
       :ok(handle) => io.File.of(handle, name)
       :failed(reason) => fail io.error(target, reason)
     }
 
-    publish(draft, contents, target) catch e {
-      @undo(draft, target) catch _ { fail Refusal.not_undone(e.reason) }
+    @prepare(draft, contents) catch e {
+      _ = Disk.unlink(draft.handle)
+      fail e
+    }
+
+    publish(draft, target) catch e {
+      @undo(draft, contents, target) catch _ { fail Refusal.not_undone(e.reason) }
       fail e
     }
 
@@ -104,10 +137,16 @@ fn SaveFile.replace_with(self, contents: [u8]) -> io.File {
   })
 }
 
-fn publish(draft: io.File, contents: [u8], target: Path) {
+fn SaveFile.prepare(edit self, draft: io.File, contents: [u8]) {
   draft.lock(0s)
   draft.add(contents)
   draft.sync()
+
+  // A sync can be slow, so look again, as late as possible.
+  _ = @is_still_held()
+}
+
+fn publish(draft: io.File, target: Path) {
   match Disk.publish(draft.handle, even_if_canceled: true, stays_open: true) {
     :done => io.sync_parent(target)
     :failed(reason) => fail io.error(target, reason)
@@ -115,9 +154,9 @@ fn publish(draft: io.File, contents: [u8], target: Path) {
   }
 }
 
-fn SaveFile.undo(self, draft: io.File, target: Path) {
+fn SaveFile.undo(self, draft: io.File, contents: [u8], target: Path) {
   _ = Disk.unlink(draft.handle)  // This does nothing to one that was published.
-  if not is_at(draft, target) { return }
+  if not (is_at(draft, target) and holds(draft, contents)) { return }
 
   // The disk failed after the draft had taken the old file's place.
   if @held is some(held) {
