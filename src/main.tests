@@ -432,3 +432,32 @@ test "a save that fails at its last step isn't taken back over what was put ther
     expect read_file("july.summer") == "notes\n"
   })
 }
+
+fn goodbye(day: Int, name: Str = "july.summer") -> CommandResult {
+  CommandResult { stdout: "Saved on day {day} of 28. To go on, start with --save {name}.\n\n" }
+}
+
+test "leaving makes a removed file again, and is refused for one that's cut short or replaced"
+    with scenarios {
+  meddling: Meddling = each(:remove, :copy_onto(:cut_short(100)), :move_onto(:other_summer))
+  with_game(() => {
+    game = start_game()
+    game.type_text("go\ngo\n")
+    wait_for(game, "== Night 2")
+    ours = read_file_bytes("july.summer") else panic("it wasn't saved")
+    there = meddle(meddling, ours)
+    expect finish(game, each("quit\n", ""))
+      == if there is none { goodbye(3) } else { refusal(replaced) }
+    expect read_file_bytes("july.summer") == (there else ours)
+  })
+}
+
+test "leaving is refused if the file's folder is gone too" with scenarios {
+  with_game(() => {
+    write_file("saves/notes.txt", "")
+    game = start_game("--save saves/july")
+    scenarios.main_host().run_function(() => io.remove_tree("saves"))
+    expect finish(game, each("quit\n", ""))
+      == refusal("it can't be written: no such file or folder", "saves/july")
+  })
+}
