@@ -366,11 +366,17 @@ fn Contents.bytes(self, ours: [u8]) -> List<u8> {
   }
 }
 
+fn stat_of_save() -> system.Stat? {
+  scenarios.main_host().run_function(() => io.stat("july.summer"))
+}
+
 type Step = play(Line) | meddle(Meddling)
 type Steps = List<Step> where it.size <= 12
 
-test "whatever is done to the file, a game only ever replaces its own last save" (steps: Steps)
-    with scenarios {
+test "whatever is done to the file, a game replaces only its own save, and Saved is true" (
+  steps: Steps,
+  types_quit: Bool,
+) with scenarios {
   with_game(() => {
     game = start_game()
     var session = Session(1)
@@ -401,6 +407,18 @@ test "whatever is done to the file, a game only ever replaces its own last save"
         }
       }
     }
+
+    before = stat_of_save()
+    left = finish(game, if types_quit { "quit\n" } else { "" })
+    if there is not none { expect stat_of_save() == before }
+    if there is none or there == ours {
+      expect left == goodbye(session.game.day() + 1)
+      expect run_command(same_summer).stdout.starts_with(session.reopening().lines.join("\n"))
+    } else {
+      expect left == refusal(replaced)
+    }
+
+    expect read_file_bytes("july.summer") == (there else ours)
   })
 }
 
@@ -459,5 +477,24 @@ test "leaving is refused if the file's folder is gone too" with scenarios {
     scenarios.main_host().run_function(() => io.remove_tree("saves"))
     expect finish(game, each("quit\n", ""))
       == refusal("it can't be written: no such file or folder", "saves/july")
+  })
+}
+
+test "whatever fails as a removed file is made again, Saved means that it lasts" with scenarios {
+  with_game(() => {
+    game = start_game()
+    ours = read_file_bytes("july.summer")
+    scenarios.remove_file("july.summer")
+    scenarios.main_host().run_function(() => io.sync("."))
+    simulate(() => {
+      game.close_input()
+      _ = game.wait_for_exit(1m)
+    })
+
+    is_saved = game.stdout().contains("Saved")
+    if game.exit_code() == 0 { expect is_saved }
+    scenarios.power_loss()
+    there = read_file_bytes("july.summer")
+    expect there == ours or (there is none and not is_saved)
   })
 }
