@@ -26,6 +26,7 @@ None.
 14. If I never type `undo`, it makes no difference to any reply but `help`.
 15. The game never overwrites something else that was put in FILE while I played. This has one limit:
     a write at the very instant of a save can be missed.
+16. The game says "Saved" only if I can go on from FILE, just where I left off.
 
 ## Other rules
 The game's `rules` command (src/manual.stet) gives the numbers for lenses, range, cloud, hills, the
@@ -67,9 +68,10 @@ With `--save FILE`:
 - A refusal is one line on standard error that names FILE, and the command gets no reply.
 - An unfinished summer that can't be written is refused as it's opened. A finished one still shows
   its ending.
-- A command that changes nothing writes nothing, and neither does `quit`.
-- If FILE is removed during a game, the next save makes it again. If it holds anything but what this
-  game last saved there, it's left alone and the command is refused.
+- A command that changes nothing writes nothing, and doesn't look at FILE, unless it's `quit`.
+- `quit` writes nothing if FILE holds this summer, even if FILE has become read-only.
+- If FILE is removed during a game, the next save or `quit` makes it again. If it holds anything but
+  what this game last saved there, it's left alone and the command is refused.
 - Only FILE's bytes count, so the game plays on if it's touched, or the same bytes are copied or
   moved onto it. But if a second game has since opened such a new file, it's that game's.
 - If FILE is a symbolic link, the file that it leads to is saved. A copy of FILE, or a hard link to

@@ -35,13 +35,16 @@ by `quit`, Ctrl-D or closing the terminal, and nothing is lost or undone. Start 
 to go on where you were. A finished summer shows only its ending. If there's no FILE yet, a new
 summer starts, from `--seed` if you give one. Without `--save`, the game touches no file.
 
+If FILE is removed as you play, the game makes it again at the next save, or when you leave by `quit`
+or Ctrl-D. It only says "Saved" once FILE holds your summer.
+
 The game says what's wrong, exits with 2 and leaves FILE as it was if:
 
 - you give `--seed` and FILE exists
 - FILE can't be read, or isn't a whole, undamaged save
 - another running game has FILE open
 - FILE can't be written, at the start or later. Its folder has to exist, and be writable too.
-- it's about to save, and FILE holds anything but what this game last saved there
+- it's about to save or you leave, and FILE holds anything but what this game last saved there
 
 That has these limits:
 

@@ -57,6 +57,9 @@ fn respond_and_save(edit session: Session, line: Str, edit file: SaveFile, name:
     last SaveFile.save_if_changed(_, kept) returned _ and identical(kept, session)
   }
 
+  // It only says "Saved" once it has made sure that the file still holds the last save.
+  claim if succeeds and session.has_quit { last SaveFile.make_sure returned _ }
+
   // It's the reply of a game that isn't saved, but for `quit`, which shows only the day.
   claim if succeeds {
     if session.has_quit {
@@ -70,7 +73,11 @@ fn respond_and_save(edit session: Session, line: Str, edit file: SaveFile, name:
   claim before SaveFile.save_if_changed(_, kept) { not kept.has_quit }
 
   reply = session.respond(line)
-  if session.has_quit { return farewell(session.game.day(), name) }
+  if session.has_quit {
+    file.make_sure()
+    return farewell(session.game.day(), name)
+  }
+
   file.save_if_changed(session)
   reply
 }

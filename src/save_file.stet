@@ -71,8 +71,9 @@ fn is_at(file: io.File, path: Path) -> Bool {
 }
 
 // When this returns, the summer would survive a power cut.
-pub fn SaveFile.save(edit self, session: Session) {
-  contents = saved.encode(session)
+pub fn SaveFile.save(edit self, session: Session) { @write(saved.encode(session)) }
+
+fn SaveFile.write(edit self, take contents: List<u8>) {
   locked = @replace_with(contents) catch io.Error(e) {
     fail if e.reason is :exists | :busy { Refusal.in_use } else { Refusal.unwritable(e.reason) }
   }
@@ -82,6 +83,13 @@ pub fn SaveFile.save(edit self, session: Session) {
 
 pub fn SaveFile.save_if_changed(edit self, session: Session) {
   if not (@held is some(held) and held.contents == saved.encode(session)) { @save(session) }
+}
+
+// When this returns, the file holds this game's last save. It only writes if the file is gone.
+pub fn SaveFile.make_sure(edit self) {
+  held = @held else panic("a summer is saved before it's played")
+  is_there = @is_still_there() catch io.Error(e) { fail Refusal.unreadable(e.reason) }
+  if not is_there { @write(held.contents) }
 }
 
 // Returns false if the file is gone, and refuses one that holds anything but this game's last save.
