@@ -498,3 +498,30 @@ test "whatever fails as a removed file is made again, Saved means that it lasts"
     expect there == ours or (there is none and not is_saved)
   })
 }
+
+test "leaving names the file as a shell needs it" with scenarios {
+  (seed, name, lines, day) = each(
+    (1, "'my july'", "ada kiowa s7\nquit\n", 1),
+    (2, `'ben'\''s july'`, "quit\n", 1),
+    (1, "'july$2'", "go\ngo\nquit\n", 3),
+    (1, "'été'", "", 1),
+    (1, "'a,b=c+d:e@f%'", "", 1),
+    (1, "./Summer_2-b.v1", "quit\n", 1),
+  )
+
+  with_game(() => {
+    replies = printed_before(run_command("--seed {seed}", input: lines), "== The end of the summer")
+    expect run_command("--seed {seed} --save {name}", input: lines)
+      == CommandResult { stdout: replies + goodbye(day, name).stdout }
+  })
+}
+
+test "a name with a space goes on as it's printed, and a refusal names it bare" with scenarios {
+  with_game(() => {
+    _ = run_command("--seed 1 --save 'my july'", input: "ada kiowa s7\nquit\n")
+    resumed = run_command("--save 'my july'", input: "ben otis s7 22-04\ngo\n").stdout
+    expect resumed.contains("51 deg, +2") and resumed.ends_with(goodbye(2, "'my july'").stdout)
+    expect run_command("--seed 1 --save 'my july'", input: "go\n")
+      == refusal("it already exists, and --seed is only for a new summer", "my july")
+  })
+}
