@@ -4,6 +4,7 @@ import file_details
 import server/scenarios {
   CommandResult, HostProcess, read_file, read_file_bytes, run_command, start_command, write_file,
 }
+import shlex
 import ./saved
 
 fn with_game(scene: fn()) { scenarios.run(main, autostart: false, scene) }
@@ -523,5 +524,25 @@ test "a name with a space goes on as it's printed, and a refusal names it bare" 
     expect resumed.contains("51 deg, +2") and resumed.ends_with(goodbye(2, "'my july'").stdout)
     expect run_command("--seed 1 --save 'my july'", input: "go\n")
       == refusal("it already exists, and --seed is only for a new summer", "my july")
+  })
+}
+
+// A file's name, without its folder.
+type FileName = Text
+  where 1 <= it.size <= 40
+    and not it.has('/')
+    and not it.has(0)
+    and it != "."
+    and it != ".."
+    and it != "-"
+
+test "whatever the file is called, the words that leaving prints go on with its summer" (
+  name: FileName,
+) with scenarios {
+  with_game(() => {
+    left = run_command(shlex.join(["--seed", "1", "--save={name}"]), input: "go\n")
+    (_, words) = left.stdout.cut_text("To go on, start with ")
+    resumed = run_command((words else panic("it wasn't saved")).trim_suffix(".\n\n"))
+    expect resumed.stdout.starts_with("Welcome back.\n\n== Day 2 of 28")
   })
 }

@@ -60,3 +60,16 @@ ada wide' | head -n 300 | "$PROGRAM" --save long > played
 yes undo | head -n 301 | "$PROGRAM" --save long > played
 [ "$(grep -c 'Order taken back' played)" = 300 ]
 cmp before long
+
+# A real shell goes on from the words that leaving prints, whichever ASCII character is in the name.
+mkdir names
+cd names
+for code in $(seq 46) $(seq 48 127); do
+  name=$(printf "\\$(printf %o "$code")x")
+  echo go | "$PROGRAM" --seed 1 --save="$name" > ../played
+  words=$(sed -n '/^Saved on day/,$p' ../played)
+  words=${words#*start with }
+  (eval "\"\$PROGRAM\" ${words%.}") < /dev/null | grep -q '== Day 2 of 28' ||
+    { echo "it didn't go on with $words"; exit 1; }
+done
+cd ..
