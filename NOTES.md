@@ -1,7 +1,8 @@
 # Notes
 
 ## Open questions
-None.
+- Is `./` right before a FILE that begins with `-`? After `--save=-july`, the name would stay bare,
+  but `--save -july` is refused as an option. So leaving says `--save ./-july`, which works.
 
 ## What must always hold
 1. A camera records a flash only when it's in frame with a clear line of sight.
@@ -61,6 +62,9 @@ moon, fuel, sleep, pairs and grants. These aren't there:
 
 With `--save FILE`:
 - Leaving an unfinished summer says only which day it's saved on, and not the seed.
+- The way to go on works as it's printed. A name made only of a-z, A-Z, digits, `.`, `_`, `-` and
+  `/` stays bare. Any other goes in single quotes, with each `'` in it written as `'\''`. Refusals
+  don't quote FILE.
 - Going on shows the map, and then the plan if a crew has a drive or a watch ordered. A lens or
   hours alone are kept, but bring no plan.
 - `undo` reaches tonight's orders from earlier sittings too (rule 9). A file that was saved before

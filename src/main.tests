@@ -527,6 +527,8 @@ test "a name with a space goes on as it's printed, and a refusal names it bare" 
   })
 }
 
+expect as_typed("-july") == "./-july" and as_typed("-my july") == "'./-my july'"
+
 // A file's name, without its folder.
 type FileName = Text
   where 1 <= it.size <= 40
