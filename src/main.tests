@@ -548,3 +548,22 @@ test "whatever the file is called, the words that leaving prints go on with its 
     expect resumed.stdout.starts_with("Welcome back.\n\n== Day 2 of 28")
   })
 }
+
+test "a game plays on though one that started with it is still trying to make the file"
+    with scenarios {
+  with_game(() => {
+    game = start_game()
+
+    // This is the other game, which saw no file, and is slow to find out that it has lost.
+    scenarios.main_host()
+      .run_function(() => file_details.with_parent("july.summer", (folder, name) => {
+        :ok(draft) = system.Disk.draft(folder.handle, name, :nothing, 0o666) else panic("no draft")
+        game.type_text("go\n")
+        scenarios.wait(1m)
+        _ = system.Disk.unlink(draft)
+      }))
+
+    played = finish(game, "")
+    expect played.stderr == "" and played.stdout.ends_with(goodbye(2).stdout)
+  })
+}
