@@ -5,6 +5,7 @@ import server/scenarios {
   CommandResult, HostProcess, read_file, read_file_bytes, run_command, start_command, write_file,
 }
 import shlex
+import sim
 import ./saved
 
 fn with_game(scene: fn()) { scenarios.run(main, autostart: false, scene) }
@@ -565,5 +566,30 @@ test "a game plays on though one that started with it is still trying to make th
 
     played = finish(game, "")
     expect played.stderr == "" and played.stdout.ends_with(goodbye(2).stdout)
+  })
+}
+
+test "of games that start together, one plays on, and no night is played twice" with scenarios {
+  (count, is_new) = (each(2, 3), each(true, false))
+  with_game(() => {
+    if not is_new { _ = run_command(new_summer) }
+    played = simulate(only: [], () => {
+      sim.set_max_delay(4s)
+      games = List.filled_by(count, _ => start_command(same_summer, piped_input: "go\n".bytes))
+      games.map(game => {
+        exit_code = game.wait_for_exit(1h) else panic("it's still running")
+        CommandResult { exit_code, stdout: game.stdout(), stderr: game.stderr() }
+      })
+    })
+
+    // A game that's refused has shown nothing. One that starts late may play the next night.
+    in_use = refusal("another running game has it open")
+    nights = played.count(game => game.exit_code == 0)
+    expect nights >= 1 and played.all(game => game.exit_code == 0 or game == in_use)
+    for night in 1..=nights {
+      expect played.count(game => game.stdout.contains("== Night {night},")) == 1
+    }
+
+    expect run_command(same_summer).stdout.ends_with(goodbye(nights + 1).stdout)
   })
 }

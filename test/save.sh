@@ -73,3 +73,16 @@ for code in $(seq 46) $(seq 48 127); do
     { echo "it didn't go on with $words"; exit 1; }
 done
 cd ..
+
+# Of games that start together on a new file, one plays on, and those that don't have shown nothing.
+for _ in $(seq 100); do
+  rm -f raced
+  for game in 1 2 3 4; do
+    echo go | "$PROGRAM" --save raced > raced.$game 2> /dev/null &
+  done
+  wait
+  for game in 1 2 3 4; do
+    [ ! -s raced.$game ] || grep -q 'Saved on day' raced.$game || { echo "a game was stopped"; exit 1; }
+  done
+  [ "$(cat raced.? | grep -c '== Night 1,')" = 1 ] || { echo "not one first night"; exit 1; }
+done
