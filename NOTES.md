@@ -28,6 +28,8 @@
 15. The game never overwrites something else that was put in FILE while I played. This has one limit:
     a write at the very instant of a save can be missed.
 16. The game says "Saved" only if I can go on from FILE, just where I left off.
+17. Of games that start together on a usable FILE, one plays on, and no night is played twice. A game
+    that has shown its first day is never stopped because another tried to open its FILE.
 
 ## Other rules
 The game's `rules` command (src/manual.stet) gives the numbers for lenses, range, cloud, hills, the
@@ -78,6 +80,7 @@ With `--save FILE`:
   what this game last saved there, it's left alone and the command is refused.
 - Only FILE's bytes count, so the game plays on if it's touched, or the same bytes are copied or
   moved onto it. But if a second game has since opened such a new file, it's that game's.
+- If two games start together on a new FILE, the winner's save may wait for the loser to give up.
 - If FILE is a symbolic link, the file that it leads to is saved. A copy of FILE, or a hard link to
   it, is a summer of its own.
 - A kill during a save may leave a hidden file beside FILE, which the next save removes.

@@ -6,6 +6,7 @@
 import file_details
 import io
 import system { Disk, FsError }
+import tasks
 import ./saved
 import ./session { Session }
 
@@ -123,14 +124,9 @@ fn SaveFile.is_still_held(edit self) -> Bool {
 }
 
 fn SaveFile.replace_with(edit self, contents: [u8]) -> io.File {
-  overwrite: system.Overwrite = if @is_still_held() { :writable } else { :nothing }
   target = file_details.resolve_link(@path)
   file_details.with_parent(target, (folder, name) => {
-    draft = match Disk.draft(folder.handle, name, overwrite, 0o666) {
-      :ok(handle) => io.File.of(handle, name)
-      :failed(reason) => fail io.error(target, reason)
-    }
-
+    draft = @start_draft(folder, name)
     @prepare(draft, contents) catch e {
       _ = Disk.unlink(draft.handle)
       fail e
@@ -143,6 +139,21 @@ fn SaveFile.replace_with(edit self, contents: [u8]) -> io.File {
 
     draft
   })
+}
+
+fn SaveFile.start_draft(edit self, folder: io.Folder, name: Str) -> io.File {
+  loop {
+    overwrite: system.Overwrite = if @is_still_held() { :writable } else { :nothing }
+    match Disk.draft(folder.handle, name, overwrite, 0o666) {
+      :ok(handle) => return io.File.of(handle, name)
+
+      // A game that saw no file is still trying to make one. It gives up once it finds ours.
+      :failed(:busy) if @held is not none => {
+        if tasks.sleep(10ms) is not :woke { fail folder.error(name, :canceled) }
+      }
+      :failed(reason) => fail folder.error(name, reason)
+    }
+  }
 }
 
 fn SaveFile.prepare(edit self, draft: io.File, contents: [u8]) {
