@@ -15,10 +15,55 @@ if ! $limited sh -c '[ ! -w saves ]'; then
 fi
 chmod 755 saves
 
-"$PROGRAM" --seed 1 --save saves/july < /dev/null > out
-chmod 555 saves
-code=0
-$limited "$PROGRAM" --save saves/july < /dev/null > out 2> err || code=$?
-[ $code = 2 ] && [ ! -s out ] &&
-  [ "$(cat err)" = "sprites: saves/july: it can't be written: access is denied" ] ||
-  { cat err; exit 1; }
+"$PROGRAM" --seed 1 --save day1 < /dev/null > out
+ln -s saves/july link
+mkfifo typed
+
+# Plays one night on $name, or only leaves, and sets the modes $when says.
+play() {
+  rm -f saves/july
+  if [ $when != new ]; then cp day1 saves/july; fi
+  if [ $when = new ] || [ $when = old ]; then set_modes; fi
+  : > out
+  $limited "$PROGRAM" --save $name < typed > out 2> err &
+  exec 3> typed
+  if [ $when != new ] && [ $when != old ]; then
+    for _ in $(seq 6000); do
+      if grep -q 'Next: scout' out; then break; fi
+      sleep 0.01
+    done
+    if [ $when != playing ]; then rm saves/july; fi
+    set_modes
+  fi
+  if [ $when != leaving ]; then (echo go >&3) 2> /dev/null || true; fi
+  exec 3>&-
+  code=0
+  wait $! || code=$?
+  chmod 755 saves
+}
+set_modes() {
+  if [ -e saves/july ]; then chmod $file saves/july; fi
+  chmod $folder saves
+}
+is_saved() { [ $code = 0 ] && [ ! -s err ] && grep -q 'Saved on day' out; }
+is_refused() {
+  [ $code = 2 ] && ! grep -q 'Night 1\|Saved on day' out && [ "$(wc -l < err)" -eq 1 ] &&
+    grep -q "^sprites: $name: it can't be [a-z]*: access is denied$" err
+}
+
+# The file is `new` or `old` at the start. Or the modes change while `playing`, perhaps after it's
+# `removed`, which it also is before `leaving`.
+for when in new old playing removed leaving; do
+  for name in saves/july link; do
+    for folder in 755 555 333 111 666 000; do
+      for file in 644 444; do
+        play
+        case $when.$folder.$file in
+          old.*.444 | playing.*.444) is_refused ;;
+          *.755.*) is_saved ;;
+          *) is_refused ;;
+        esac || { echo "$when, $name, folder $folder, file $file: exit $code"; cat err; exit 1; }
+      done
+    done
+  done
+done
