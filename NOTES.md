@@ -71,7 +71,8 @@ With `--save FILE`:
   hours alone are kept, but bring no plan.
 - `undo` reaches tonight's orders from earlier sittings too (rule 9). A file that was saved before
   the game had `undo` keeps its orders, but only those given since can be taken back.
-- A refusal is one line on standard error that names FILE, and the command gets no reply.
+- A refusal is one line on standard error that names FILE, and the command gets no reply. README.md
+  says when the runtime can add a line.
 - An unfinished summer that can't be written is refused as it's opened. A finished one still shows
   its ending.
 - A command that changes nothing writes nothing, and doesn't look at FILE, unless it's `quit`.

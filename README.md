@@ -38,7 +38,7 @@ summer starts, from `--seed` if you give one. Without `--save`, the game touches
 If FILE is removed as you play, the game makes it again at the next save, or when you leave by `quit`
 or Ctrl-D. It only says "Saved" once FILE holds your summer.
 
-The game says what's wrong, exits with 2 and leaves FILE as it was if:
+The game says what's wrong in one line, exits with 2 and leaves FILE as it was if:
 
 - you give `--seed` and FILE exists
 - FILE can't be read, or isn't a whole, undamaged save
@@ -52,6 +52,9 @@ That has these limits:
   command that wasn't answered. The game then says so.
 - The game checks FILE just before it replaces it. What another program writes at that very instant
   is lost, and so is what it writes later if it had FILE open from before the save.
+- Stet's runtime can add a line of its own to a refusal: if the disk is failing, if the folder is
+  made read-only at the very instant of a save, if FILE is a link into a folder that you can't
+  enter, or if its name isn't UTF-8, which is always refused.
 
 ## What's proved
 

@@ -7,6 +7,7 @@ import file_details
 import io
 import system { Disk, FsError }
 import tasks
+import unix { FileControl }
 import ./saved
 import ./session { Session }
 
@@ -144,6 +145,12 @@ fn SaveFile.replace_with(edit self, contents: [u8]) -> io.File {
 fn SaveFile.start_draft(edit self, folder: io.Folder, name: Str) -> io.File {
   loop {
     overwrite: system.Overwrite = if @is_still_held() { :writable } else { :nothing }
+
+    // A draft would be denied too, but then the runtime prints a line of its own.
+    if FileControl.check_write_access_in(folder.handle, name, tests: false) is :failed(reason) {
+      fail folder.error(name, reason)
+    }
+
     match Disk.draft(folder.handle, name, overwrite, 0o666) {
       :ok(handle) => return io.File.of(handle, name)
 

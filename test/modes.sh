@@ -51,6 +51,9 @@ is_refused() {
     grep -q "^sprites: $name: it can't be [a-z]*: access is denied$" err
 }
 
+# The runtime can't tell where a link leads if that folder can't be entered, and says so first.
+is_outside_limits() { grep -q '^Limits: denied a read of "link"' err && sed -i 1d err && is_refused; }
+
 # The file is `new` or `old` at the start. Or the modes change while `playing`, perhaps after it's
 # `removed`, which it also is before `leaving`.
 for when in new old playing removed leaving; do
@@ -58,7 +61,8 @@ for when in new old playing removed leaving; do
     for folder in 755 555 333 111 666 000; do
       for file in 644 444; do
         play
-        case $when.$folder.$file in
+        case $when.$name.$folder.$file in
+          new.link.666.* | new.link.000.* | old.link.666.* | old.link.000.*) is_outside_limits ;;
           old.*.444 | playing.*.444) is_refused ;;
           *.755.*) is_saved ;;
           *) is_refused ;;
