@@ -95,6 +95,8 @@ That has these limits:
   saving has reported success. That every change is really written to FILE is only tested.
 - Leaving an unfinished saved summer shows only the day and the file's name. Going on with it gives
   away neither its weather nor its seed.
+- "Saved" is only shown once a last check of FILE has reported success. That the check is right is
+  only tested.
 
 ## Where the proofs stop
 
@@ -124,7 +126,11 @@ the weather or playing a night ahead.
 - What `undo` prints, and that saves from before there was `undo` still open.
 - All that a save does on the disk: that it's whole and lasts, that a second game is kept out, and
   that a refused file isn't changed. A simulation kills the game, cuts the power and fails the disk
-  as it saves, and another runs two games at once. A script tries a real disk.
+  as it saves, and others start two or three games at once. Scripts try a real disk, and read-only
+  files and folders.
+- That the game never overwrites what else was put in FILE, and that you can go on after "Saved". A
+  test mixes commands with copies, moves, touches and removals of FILE.
+- That the way to go on works as it's printed, for generated names and in a real shell.
 - That a save that's cut short is refused, and that several sittings print what one would.
 - All that's printed. One test types in whole summers, and keeps its own accounts of fuel, sleep,
   points and grants from the text, including the "Next grant" line. Others check the maps, outlook,
