@@ -112,7 +112,7 @@ fn describe(refusal: Refusal) -> LogLine {
   }
 }
 
-fn main() -> u8 {
+pub fn main() -> u8 {
   options = cli.read<Options>("sprites") catch e { return cli.report(e) }
   {
     if options.save is some(name) {

@@ -6,9 +6,11 @@ import server/scenarios {
 }
 import shlex
 import sim
+import ./machine {
+  finish, goodbye, new_summer, printed_before, refusal, same_summer, start_game, wait_for,
+  wait_for_result, with_game,
+}
 import ./saved
-
-fn with_game(scene: fn()) { scenarios.run(main, autostart: false, scene) }
 
 test "a night's orders lead to a morning log with a pair" with scenarios {
   with_game(() => {
@@ -54,13 +56,6 @@ test "the README's first night, and every page around it, read as they should" w
     )
     expect played.stdout == first_night.utf8()
   })
-}
-
-const new_summer = "--seed 1 --save july.summer"
-const same_summer = "--save july.summer"
-
-fn refusal(problem: Str, name: Str = "july.summer") -> CommandResult {
-  CommandResult { exit_code: 2, stderr: "sprites: {name}: {problem}\n" }
 }
 
 test "the help describes saving" with scenarios {
@@ -178,13 +173,9 @@ test "a missing folder isn't made, and a folder isn't a save" with scenarios {
   })
 }
 
-fn wait_for(game: HostProcess, text: Str) {
-  expect scenarios.becomes_true(1s, () => game.stdout().contains(text))
-}
-
 test "a second game is refused until the first is killed, which loses nothing" with scenarios {
   with_game(() => {
-    first = start_command(new_summer)
+    first = start_game()
     first.type_text("go\n")
     wait_for(first, "== Night 1")
     before = read_file_bytes("july.summer")
@@ -215,15 +206,14 @@ test "two games at once never play the same night" with scenarios {
 
 test "a command that can't be saved gets no reply, and leaves the file as it was" with scenarios {
   with_game(() => {
-    game = start_command(new_summer)
+    game = start_game()
     game.type_text("ben otis\n")
     wait_for(game, "leaves 200 L.\n\n")
-    (printed, before) = (game.stdout(), read_file_bytes("july.summer"))
+    before = read_file_bytes("july.summer")
     scenarios.set_disk_fault(:full)
-    game.type_text(each("go\n", "ada kiowa\n", "undo\n"))
-    expect game.wait_for_exit(1s) == 2 and game.stdout() == printed
     full = refusal("it can't be written: the disk is full")
-    expect game.stderr() == full.stderr and run_command(same_summer) == full
+    expect finish(game, each("go\n", "ada kiowa\n", "undo\n"), ends_input: false) == full
+    expect run_command(same_summer) == full
     expect read_file_bytes("july.summer") == before
   })
 }
@@ -270,11 +260,6 @@ table Line | text: Str {
 // Fourteen nights would be needed to end the summer.
 type Lines = List<Line> where it.size <= 12
 
-// All that a sitting printed before its last page, which begins with these words.
-fn printed_before(sitting: CommandResult, last_page: Str) -> Text {
-  sitting.stdout.cut_text(last_page).0
-}
-
 test "a sitting for each command gets the replies of a game played straight through" (
   seed: u32,
   lines: Lines,
@@ -305,22 +290,6 @@ fn summer_on_day(day: Int) -> List<u8> {
 }
 
 const replaced = "it can't be written: another file has been put in its place"
-
-// Returns once the game has shown its first day.
-fn start_game(arguments: Str = new_summer) -> HostProcess {
-  game = start_command(arguments)
-  wait_for(game, "Or help.\n\n")
-  game
-}
-
-// Ends the input after these lines. The result leaves out what had been printed before them.
-fn finish(game: HostProcess, lines: Str) -> CommandResult {
-  printed = game.stdout().size
-  game.type_text(lines)
-  game.close_input()
-  exit_code = game.wait_for_exit(1s) else panic("it's still running")
-  CommandResult { exit_code, stdout: game.stdout()[printed..], stderr: game.stderr() }
-}
 
 test "what's copied onto the file during a game is left, and the order refused" with scenarios {
   with_game(() => {
@@ -453,10 +422,6 @@ test "a save that fails at its last step isn't taken back over what was put ther
   })
 }
 
-fn goodbye(day: Int, name: Str = "july.summer") -> CommandResult {
-  CommandResult { stdout: "Saved on day {day} of 28. To go on, start with --save {name}.\n\n" }
-}
-
 test "leaving makes a removed file again, and is refused for one that's cut short or replaced"
     with scenarios {
   meddling: Meddling = each(:remove, :copy_onto(:cut_short(100)), :move_onto(:other_summer))
@@ -576,10 +541,7 @@ test "of games that start together, one plays on, and no night is played twice" 
     played = simulate(only: [], () => {
       sim.set_max_delay(4s)
       games = List.filled_by(count, _ => start_command(same_summer, piped_input: "go\n".bytes))
-      games.map(game => {
-        exit_code = game.wait_for_exit(1h) else panic("it's still running")
-        CommandResult { exit_code, stdout: game.stdout(), stderr: game.stderr() }
-      })
+      games.map(game => wait_for_result(game, 1h))
     })
 
     // A game that's refused has shown nothing. One that starts late may play the next night.
