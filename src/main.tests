@@ -58,6 +58,38 @@ test "the README's first night, and every page around it, read as they should" w
   })
 }
 
+// Each holds what the test below gets after the opening, which is the same as in first_night.txt.
+const maps_and_rules: [u8] = embed "golden/maps_and_rules.txt"
+const mistakes: [u8] = embed "golden/mistakes.txt"
+const one_town: [u8] = embed "golden/one_town.txt"
+const under_the_storm: [u8] = embed "golden/under_the_storm.txt"
+const too_little_sleep: [u8] = embed "golden/too_little_sleep.txt"
+
+test "maps, mistakes and badly planned nights read as they should" with scenarios {
+  (lines, replies) = each(
+    ("log\nmap last\nmap hattie\nmap 2\nrules\n", maps_and_rules),
+    ("map 4\nscout z9\nada\nada 03-23\nada k3 k4\nada rest k3\nplan\n", mistakes),
+    ("both kio s7 22:30-04:15\ngo\n", one_town),
+    ("ada lamar s7\nben otis s7 long\ngo\n", under_the_storm),
+    ("ada alder a9\ngo\nada pawnee\nada a9\n", too_little_sleep),
+  )
+
+  with_game(() => {
+    expect finish(start_game("--seed 1"), lines) == CommandResult { stdout: replies.utf8_lossy() }
+  })
+}
+
+// These hold what's typed in a whole summer, and all that's printed.
+const winning_lines: [u8] = embed "golden/every_grant.typed"
+const every_grant: [u8] = embed "golden/every_grant.txt"
+
+test "a summer that wins every grant reads as it should" with scenarios {
+  with_game(() => {
+    expect run_command("--seed 5", input: winning_lines.utf8_lossy())
+      == CommandResult { stdout: every_grant.utf8_lossy() }
+  })
+}
+
 test "the help describes saving" with scenarios {
   with_game(() => {
     expect run_command("--help").stdout.contains("--save FILE  save the summer")
@@ -490,6 +522,20 @@ test "a name with a space goes on as it's printed, and a refusal names it bare" 
     expect resumed.contains("51 deg, +2") and resumed.ends_with(goodbye(2, "'my july'").stdout)
     expect run_command("--seed 1 --save 'my july'", input: "go\n")
       == refusal("it already exists, and --seed is only for a new summer", "my july")
+  })
+}
+
+test "a name that begins with a dash goes on as it's printed" with scenarios {
+  with_game(() => {
+    replies = printed_before(run_command("--seed 1", input: "go\n"), "== The end of the summer")
+    last_page = goodbye(2, "./-july").stdout
+    expect run_command("--seed 1 --save=-july", input: "go\n")
+      == CommandResult { stdout: replies + last_page }
+
+    with_map =
+      printed_before(run_command("--seed 1", input: "go\nmap\n"), "== The end of the summer")
+    expect run_command("--save ./-july", input: "quit\n")
+      == CommandResult { stdout: "Welcome back.\n\n{with_map[replies.size..]}{last_page}" }
   })
 }
 
