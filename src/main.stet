@@ -58,7 +58,7 @@ fn respond_and_save(edit session: Session, line: Str, edit file: SaveFile, name:
   }
 
   // It only says "Saved" once it has made sure that the file still holds the last save.
-  claim if succeeds and session.has_quit { last SaveFile.make_sure returned _ }
+  claim if succeeds and session.has_quit { last SaveFile.ensure_holds_last_save returned _ }
 
   // It's the reply of a game that isn't saved, but for `quit`, which shows only the day.
   claim if succeeds {
@@ -74,7 +74,7 @@ fn respond_and_save(edit session: Session, line: Str, edit file: SaveFile, name:
 
   reply = session.respond(line)
   if session.has_quit {
-    file.make_sure()
+    file.ensure_holds_last_save()
     return farewell(session.game.day(), name)
   }
 
@@ -105,10 +105,10 @@ fn describe(refusal: Refusal) -> LogLine {
     :already_exists => "it already exists, and --seed is only for a new summer"
     :unreadable(reason) => "it can't be read: {reason}"
     :unwritable(reason) => "it can't be written: {reason}"
-    :not_undone(reason) => "it can't be written: {reason}. It may hold the last command"
+    :not_rolled_back(reason) => "it can't be written: {reason}. It may hold the last command"
     :not_a_save => "it isn't a saved summer, or it's damaged"
     :in_use => "another running game has it open"
-    :replaced => "it can't be written: another file has been put in its place"
+    :changed => "it can't be written: another file has been put in its place"
   }
 }
 

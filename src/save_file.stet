@@ -15,10 +15,10 @@ pub type Refusal =
   | already_exists
   | unreadable(FsError)
   | unwritable(FsError)
-  | not_undone(FsError)  // a save failed at its last step, and so did taking it back
+  | not_rolled_back(FsError)  // a save failed at its last step, and so did rolling it back
   | not_a_save
   | in_use
-  | replaced
+  | changed  // it's been replaced, edited or cut short since this game's last save
 
 // `held` is none until a new summer's first save.
 pub type SaveFile { path: Path, held: Held? }
@@ -88,7 +88,7 @@ pub fn SaveFile.save_if_changed(edit self, session: Session) {
 }
 
 // When this returns, the file holds this game's last save. It only writes if the file is gone.
-pub fn SaveFile.make_sure(edit self) {
+pub fn SaveFile.ensure_holds_last_save(edit self) {
   held = @held else panic("a summer is saved before it's played")
   is_there = @is_still_there() catch io.Error(e) { fail Refusal.unreadable(e.reason) }
   if not is_there { @write(held.contents) }
@@ -104,7 +104,7 @@ fn SaveFile.is_still_there(self) -> Bool {
     there.kind is :file and holds(file_details.open_regular_file(@path), held.contents)
   }
 
-  if not is_ours { fail Refusal.replaced }
+  if not is_ours { fail Refusal.changed }
   true
 }
 
@@ -117,7 +117,7 @@ fn SaveFile.is_still_held(edit self) -> Bool {
   if not @is_still_there() { return false }
   if @held is some(held) and not is_at(held.locked, @path) {
     found = lock_and_read(@path)
-    if found.contents != held.contents { fail Refusal.replaced }
+    if found.contents != held.contents { fail Refusal.changed }
     @held = found
   }
 
@@ -134,7 +134,7 @@ fn SaveFile.replace_with(edit self, contents: [u8]) -> io.File {
     }
 
     publish(draft, target) catch e {
-      @undo(draft, contents, target) catch _ { fail Refusal.not_undone(e.reason) }
+      @roll_back(draft, contents, target) catch _ { fail Refusal.not_rolled_back(e.reason) }
       fail e
     }
 
@@ -180,7 +180,7 @@ fn publish(draft: io.File, target: Path) {
   }
 }
 
-fn SaveFile.undo(self, draft: io.File, contents: [u8], target: Path) {
+fn SaveFile.roll_back(self, draft: io.File, contents: [u8], target: Path) {
   _ = Disk.unlink(draft.handle)  // This does nothing to one that was published.
   if not (is_at(draft, target) and holds(draft, contents)) { return }
 

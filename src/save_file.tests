@@ -50,7 +50,7 @@ test "a file that's removed during a game is made again, but another in its plac
   file.save(on_day(2))
   expect io.read("july") == saved.encode(on_day(2))
   io.save("july", "buy more film\n")
-  expect file.save(on_day(3)) fails Refusal.replaced
+  expect file.save(on_day(3)) fails Refusal.changed
   expect io.read_text("july") == "buy more film\n"
 }
 
