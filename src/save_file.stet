@@ -2,7 +2,7 @@
 //
 // That game holds a lock on the file itself, which ends however the game is stopped. A save puts a
 // new file at that name, and the new one is locked before it gets there. `io.save` can't do that,
-// so it would let a second game in after each save.
+// so it would let a second game in after each save. `replace_by_draft` has a save's steps.
 import file_details
 import io
 import system { Disk, FsError }
@@ -68,20 +68,8 @@ fn lock(path: Path) -> io.File {
   writable
 }
 
-fn is_at(file: io.File, path: Path) -> Bool {
-  io.stat(path) is some(there) and there.is_same_file(file.stat())
-}
-
 // When this returns, the summer would survive a power cut.
 pub fn SaveFile.save(edit self, session: Session) { @write(saved.encode(session)) }
-
-fn SaveFile.write(edit self, take contents: List<u8>) {
-  locked = @replace_with(contents) catch io.Error(e) {
-    fail if e.reason is :exists | :busy { Refusal.in_use } else { Refusal.unwritable(e.reason) }
-  }
-
-  @held = Held { locked, contents }
-}
 
 pub fn SaveFile.save_if_changed(edit self, session: Session) {
   if not (@held is some(held) and held.contents == saved.encode(session)) { @save(session) }
@@ -90,49 +78,46 @@ pub fn SaveFile.save_if_changed(edit self, session: Session) {
 // When this returns, the file holds this game's last save. It only writes if the file is gone.
 pub fn SaveFile.ensure_holds_last_save(edit self) {
   held = @held else panic("a summer is saved before it's played")
-  is_there = @is_still_there() catch io.Error(e) { fail Refusal.unreadable(e.reason) }
-  if not is_there { @write(held.contents) }
+  found = @look() catch io.Error(e) { fail Refusal.unreadable(e.reason) }
+  match found {
+    :nothing => @write(held.contents)
+    :last_save => {}
+    :not_ours(refusal) => fail refusal
+  }
 }
 
-// Returns false if the file is gone, and refuses one that holds anything but this game's last save.
-fn SaveFile.is_still_there(self) -> Bool {
-  there = io.stat(@path) else return false
-  held = @held else fail Refusal.in_use  // This summer is new, and another game has made the file.
-  is_ours = if there.is_same_file(held.locked.stat()) {
-    holds(held.locked, held.contents)
-  } else {
-    there.kind is :file and holds(file_details.open_regular_file(@path), held.contents)
+fn SaveFile.write(edit self, take contents: List<u8>) {
+  locked = @replace_by_draft(contents) catch io.Error(e) {
+    fail if e.reason is :exists | :busy { Refusal.in_use } else { Refusal.unwritable(e.reason) }
   }
 
-  if not is_ours { fail Refusal.changed }
-  true
+  // The old file's lock ends only here, once the new file has both the name and a lock of its own.
+  @held = Held { locked, contents }
 }
 
-fn holds(file: io.File, contents: [u8]) -> Bool {
-  file.size() == contents.size and file.read_exact(0, contents.size) == contents
-}
-
-// Like `is_still_there`, but if a copy of the last save has taken the name, the lock moves to that.
-fn SaveFile.is_still_held(edit self) -> Bool {
-  if not @is_still_there() { return false }
-  if @held is some(held) and not is_at(held.locked, @path) {
-    found = lock_and_read(@path)
-    if found.contents != held.contents { fail Refusal.changed }
-    @held = found
-  }
-
-  true
-}
-
-fn SaveFile.replace_with(edit self, contents: [u8]) -> io.File {
+// These are all the steps of a save, in order. Returns the new file, which is locked.
+fn SaveFile.replace_by_draft(edit self, contents: [u8]) -> io.File {
   target = file_details.resolve_link(@path)
   file_details.with_parent(target, (folder, name) => {
-    draft = @start_draft(folder, name)
-    @prepare(draft, contents) catch e {
+    // 1. Check that the file is ours to replace, and start a hidden draft beside it. The file
+    // itself isn't changed until step 5, so a failure or a kill before then leaves it whole.
+    draft = @check_and_start_draft(folder, name)
+    {
+      // 2. Lock the draft before it has the name, so that no other game ever finds it unlocked.
+      draft.lock(0s)
+
+      // 3. Get all of it onto the disk, so that a power cut can't leave part of a save at the name.
+      draft.add(contents)
+      draft.sync()
+
+      // 4. Check the file again, as late as possible, since a sync can be slow.
+      @keep_locked_or_refuse(@look())
+    } catch e {
       _ = Disk.unlink(draft.handle)
       fail e
     }
 
+    // 5. Give the draft the name in one step, and sync the folder, so that it keeps the name.
     publish(draft, target) catch e {
       @roll_back(draft, contents, target) catch _ { fail Refusal.not_rolled_back(e.reason) }
       fail e
@@ -142,15 +127,18 @@ fn SaveFile.replace_with(edit self, contents: [u8]) -> io.File {
   })
 }
 
-fn SaveFile.start_draft(edit self, folder: io.Folder, name: Str) -> io.File {
+fn SaveFile.check_and_start_draft(edit self, folder: io.Folder, name: Str) -> io.File {
   loop {
-    overwrite: system.Overwrite = if @is_still_held() { :writable } else { :nothing }
+    found = @look()
+    @keep_locked_or_refuse(found)
 
     // A draft would be denied too, but then the runtime prints a line of its own.
     if FileControl.check_write_access_in(folder.handle, name, tests: false) is :failed(reason) {
       fail folder.error(name, reason)
     }
 
+    // If there's no file, this draft mustn't replace one that another game makes meanwhile.
+    overwrite: system.Overwrite = if found is :nothing { :nothing } else { :writable }
     match Disk.draft(folder.handle, name, overwrite, 0o666) {
       :ok(handle) => return io.File.of(handle, name)
 
@@ -163,15 +151,6 @@ fn SaveFile.start_draft(edit self, folder: io.Folder, name: Str) -> io.File {
   }
 }
 
-fn SaveFile.prepare(edit self, draft: io.File, contents: [u8]) {
-  draft.lock(0s)
-  draft.add(contents)
-  draft.sync()
-
-  // A sync can be slow, so look again, as late as possible.
-  _ = @is_still_held()
-}
-
 fn publish(draft: io.File, target: Path) {
   match Disk.publish(draft.handle, even_if_canceled: true, stays_open: true) {
     :done => io.sync_parent(target)
@@ -180,6 +159,7 @@ fn publish(draft: io.File, target: Path) {
   }
 }
 
+// Leaves the file as it was before a `publish` that failed.
 fn SaveFile.roll_back(self, draft: io.File, contents: [u8], target: Path) {
   _ = Disk.unlink(draft.handle)  // This does nothing to one that was published.
   if not (is_at(draft, target) and holds(draft, contents)) { return }
@@ -190,4 +170,48 @@ fn SaveFile.roll_back(self, draft: io.File, contents: [u8], target: Path) {
   } else {
     io.remove(target, durable: false)
   }
+}
+
+// What has the file's name now. A copy of this game's last save counts as that save.
+type Found = nothing | last_save | not_ours(Refusal)
+
+// This only reads. It refuses nothing, and moves no lock.
+fn SaveFile.look(self) -> Found fails io.Error {
+  there = io.stat(@path) else return :nothing
+
+  // This summer is new, so another game has made the file.
+  held = @held else return :not_ours(:in_use)
+  is_ours = if there.is_same_file(held.locked.stat()) {
+    holds(held.locked, held.contents)
+  } else {
+    there.kind is :file and holds(file_details.open_regular_file(@path), held.contents)
+  }
+
+  if is_ours { :last_save } else { :not_ours(:changed) }
+}
+
+// When this returns, either no file was found, or it's the last save and this game has its lock.
+fn SaveFile.keep_locked_or_refuse(edit self, found: Found) {
+  match found {
+    :nothing => {}
+    :last_save => @move_lock_to_any_copy()
+    :not_ours(refusal) => fail refusal
+  }
+}
+
+// A copy of the last save may have taken the name, which leaves the lock on the wrong file.
+fn SaveFile.move_lock_to_any_copy(edit self) {
+  if @held is some(held) and not is_at(held.locked, @path) {
+    there = lock_and_read(@path)
+    if there.contents != held.contents { fail Refusal.changed }
+    @held = there
+  }
+}
+
+fn is_at(file: io.File, path: Path) -> Bool {
+  io.stat(path) is some(there) and there.is_same_file(file.stat())
+}
+
+fn holds(file: io.File, contents: [u8]) -> Bool {
+  file.size() == contents.size and file.read_exact(0, contents.size) == contents
 }
