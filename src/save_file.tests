@@ -37,6 +37,14 @@ test "a file stays locked from one save to the next, under any name" {
   expect saved_day() == 3 and io.is_same_file("july", "link")
 }
 
+test "a hard link that's made during a game is in use until that game next saves or ends" {
+  var file = holding(on_day(1))
+  file_details.make_hard_link("july", "link")
+  expect open("link") fails Refusal.in_use
+  if each(true, false) { file.save(on_day(2)) } else { _ = take file }
+  expect open("link").1?.game.day() == 0
+}
+
 test "of two games that start on one new name, only one saves" {
   var second = open("july").0
   _ = holding(on_day(2))
