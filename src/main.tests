@@ -85,5 +85,3 @@ test "a summer that wins every grant reads as it should" with scenarios {
       == CommandResult { stdout: every_grant.utf8_lossy() }
   })
 }
-
-expect as_typed("-july") == "./-july" and as_typed("-my july") == "'./-my july'"

@@ -20,6 +20,19 @@ pub type Refusal =
   | in_use
   | changed  // it's been replaced, edited or cut short since this game's last save
 
+// These words follow the file's name.
+pub fn Refusal.message(self) -> LogLine {
+  match self {
+    :already_exists => "it already exists, and --seed is only for a new summer"
+    :unreadable(reason) => "it can't be read: {reason}"
+    :unwritable(reason) => "it can't be written: {reason}"
+    :not_rolled_back(reason) => "it can't be written: {reason}. It may hold the last command"
+    :not_a_save => "it isn't a saved summer, or it's damaged"
+    :in_use => "another running game has it open"
+    :changed => "it can't be written: another file has been put in its place"
+  }
+}
+
 // `held` is none until a new summer's first save.
 pub type SaveFile { path: Path, held: Held? }
 type Held { locked: io.File, contents: List<u8> }
