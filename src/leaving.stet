@@ -2,8 +2,7 @@
 import ./page { Page }
 import ./summer
 
-// This stands in for the ending, whose seed would give away the nights to come. It isn't wrapped,
-// so that the name can be copied.
+// This isn't wrapped, so that the name can be copied.
 pub fn farewell(day: Size, name: Str) -> Page {
   word = as_typed(name)
   Page { lines: ["Saved on day {day + 1} of {summer.nights}. To go on, start with --save {word}."] }

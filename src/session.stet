@@ -7,6 +7,7 @@ import ./command { Change, Command }
 import ./crew { Crew, Name, Orders }
 import ./expedition { Expedition }
 import ./forecast { Forecaster }
+import ./leaving
 import ./logbook
 import ./manual
 import ./page { Page }
@@ -47,7 +48,9 @@ pub fn Session.reopening(self) -> Page {
   page
 }
 
-pub fn Session.respond(edit self, line: Str) -> Page {
+// `saved_as` is the name of the summer's file, if it has one. Only the reply to `quit` depends on
+// it.
+pub fn Session.respond(edit self, line: Str, saved_as: Str? = none) -> Page {
   proved require not @is_over()
 
   // No line of input changes the weather, or swaps in a game with other weather.
@@ -56,8 +59,14 @@ pub fn Session.respond(edit self, line: Str) -> Page {
   // The reply to a command is what obeying it once gives, so session_rules.stet covers it.
   claim Session.obey.calls.size <= 1
   claim if command.parse(line) returns typed {
-    last Session.obey(_, obeyed) returned page and obeyed == typed and result == page
+    last Session.obey(_, obeyed, name) returned page
+      and obeyed == typed
+      and name == saved_as
+      and result == page
   }
+
+  // Leaving a saved summer shows only its day and its file's name.
+  claim if @has_quit and saved_as is some(name) { result == leaving.farewell(@game.day(), name) }
 
   // Only `go` passes a night or costs anything, and a line that isn't understood changes nothing.
   claim if command.parse(line) returns :go {
@@ -79,10 +88,10 @@ pub fn Session.respond(edit self, line: Str) -> Page {
   }
 
   typed = command.parse(line) catch mistake { return Page.of(mistake.text) }
-  @obey(typed)
+  @obey(typed, saved_as)
 }
 
-fn Session.obey(edit self, typed: Command) -> Page {
+fn Session.obey(edit self, typed: Command, saved_as: Str?) -> Page {
   proved require not @is_over()
 
   // `go` passes just one night, under the orders that were given. Nothing else costs anything, and
@@ -121,8 +130,17 @@ fn Session.obey(edit self, typed: Command) -> Page {
     :rules => manual.rules()
     :quit => {
       @has_quit = true
-      logbook.epilogue(@game, @seed)
+      @parting_words(saved_as)
     }
+  }
+}
+
+// A saved summer can go on, so it doesn't get the ending, whose seed would give away its nights.
+fn Session.parting_words(self, saved_as: Str?) -> Page {
+  if saved_as is some(name) {
+    leaving.farewell(@game.day(), name)
+  } else {
+    logbook.epilogue(@game, @seed)
   }
 }
 

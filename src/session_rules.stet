@@ -3,20 +3,24 @@
 part of session
 
 // Any command but `go` gets the same reply in both games, and they're still alike afterward. The
-// seed would give all of the weather away, so only `quit` may show it.
+// seed would give all of the weather away, so only `quit` may show it, and not in a saved summer.
 pub fn reply_hides_the_weather(
   take a: Session,
   take b: Session,
   typed: Command,
+  saved_as: Str?,
 ) -> ProofOnly<Bool> {
   proved require not a.is_over() and not b.is_over()
   proved require expedition.differ_only_in_weather(a.game, b.game)
   claim result
 
-  if typed is :go or (typed is :quit and a.seed != b.seed) { return proof_only(true) }
+  if typed is :go or (typed is :quit and saved_as is none and a.seed != b.seed) {
+    return proof_only(true)
+  }
+
   proof if typed is :forecast_map(forecaster) { map_hides_the_weather(a.game, b.game, forecaster) }
-  first = a.obey(typed)
-  second = b.obey(typed)
+  first = a.obey(typed, saved_as)
+  second = b.obey(typed, saved_as)
 
   // These go command by command, so that a failed proof names the one that leaks.
   prove expedition.differ_only_in_weather(a.game, b.game) by { cases typed }
@@ -25,14 +29,14 @@ pub fn reply_hides_the_weather(
 }
 
 // `go` shows tonight's weather, and nothing of a later night's.
-pub fn go_hides_later_nights(take a: Session, take b: Session) -> ProofOnly<Bool> {
+pub fn go_hides_later_nights(take a: Session, take b: Session, saved_as: Str?) -> ProofOnly<Bool> {
   proved require not a.is_over() and not b.is_over()
   proved require expedition.differ_only_in_weather(a.game, b.game)
   proved require expedition.has_same_tonight(a.game, b.game)
   claim result
 
-  first = a.obey(:go)
-  second = b.obey(:go)
+  first = a.obey(:go, saved_as)
+  second = b.obey(:go, saved_as)
   prove expedition.differ_only_in_weather(a.game, b.game)
   if a.game.is_over() and a.seed != b.seed { return proof_only(true) }
   proof morning_hides_the_weather(a.game, b.game, a.seed, b.seed)

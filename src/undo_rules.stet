@@ -7,13 +7,14 @@ pub fn undo_takes_back_an_order(
   take session: Session,
   names: List<Name>,
   change: Change,
+  saved_as: Str?,
 ) -> ProofOnly<Bool> {
   proved require not session.is_over()
   claim result
 
   before = copy session
-  _ = session.obey(:order(names, change))
+  _ = session.obey(:order(names, change), saved_as)
   if session.game.orders == before.game.orders { return proof_only(identical(session, before)) }
-  _ = session.obey(:undo)
+  _ = session.obey(:undo, saved_as)
   proof_only(identical(session, before))
 }
