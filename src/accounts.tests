@@ -2,7 +2,9 @@
 // back. The rules and numbers here are written out from the manual, and not taken from the game.
 import ./crew { Orders }
 import ./hours
+import ./page { Page }
 import ./players { Style }
+import ./reading { flash_rows, single_spaced }
 import ./session { Session }
 
 const targets = [15, 25, 35, 45]
@@ -18,8 +20,7 @@ data Accounts {
   summer: Tally = Tally {},
 }
 
-fn Tally.add(edit self, row: Str) {
-  cells = row.split_text("  ").map(cell => cell.trim()).filter(cell => not cell.is_empty())
+fn Tally.add(edit self, cells: [Text]) {
   pictures = cells.count(cell => cell == "CAPTURED")
   @flashes += 1
   @pictures += pictures
@@ -45,7 +46,6 @@ fn Tally.words(self) -> Text {
 }
 
 fn number(digits: Str) -> Int { digits.to_int() else panic("{digits} isn't a number") }
-fn unwrapped(text: Str) -> Text { text.words().list().join(" ") }
 
 fn between(text: Str, before: Str, after: Str) -> Str {
   rest = text.cut_text(before).1 else panic("there's no '{before}' in: {text}")
@@ -71,11 +71,13 @@ fn Accounts.read_plan(edit self, plan: Str) -> List<Text> {
   promises
 }
 
-fn Accounts.read_log(edit self, log: Str) {
+fn Accounts.read_log(edit self, page: Page) {
+  log = page.text()
   var night = Tally {}
-  for row in log.lines().filter(line => line.get(4) == ':' and line[2].is_digit()) {
-    night.add(row)
-    @summer.add(row)
+  for row in flash_rows(page.lines) {
+    cells = reading.cells(row)
+    night.add(cells)
+    @summer.add(cells)
   }
 
   @nights += 1
@@ -85,7 +87,7 @@ fn Accounts.read_log(edit self, log: Str) {
   expect log.contains("No storm formed") == (night.flashes == 0)
   expect log.contains("The night's best pair") == (night.points > 0)
   expect log.contains("REVIEW") == (@nights % 7 == 0)
-  if @nights % 7 == 0 { @read_review(unwrapped(log)) }
+  if @nights % 7 == 0 { @read_review(single_spaced(log)) }
 }
 
 fn Accounts.read_review(edit self, log: Str) {
@@ -132,13 +134,14 @@ fn play(style: Style, seed: u32, idle_week: Int? = none) -> Accounts {
       expect session.game.orders == orders or style is :tourist | :homebody
     }
 
-    promises = accounts.read_plan(unwrapped(session.respond("plan").text()))
-    morning = session.respond("go").text()
-    accounts.read_log(morning)
+    promises = accounts.read_plan(single_spaced(session.respond("plan").text()))
+    page = session.respond("go")
+    accounts.read_log(page)
+    morning = page.text()
     expect session.is_over() == (accounts.nights == 28 or accounts.misses == 2)
     expect morning.contains("The end of the summer") == session.is_over()
     if session.is_over() {
-      expect unwrapped(morning).contains(
+      expect single_spaced(morning).contains(
         "In {accounts.nights} nights and {accounts.km.with_commas()} km: {accounts.summer.words()}"
       )
       return accounts

@@ -1,4 +1,5 @@
 import ./players
+import ./reading { map_cell, single_spaced }
 import ./weather { Cloud }
 
 test describe_moon {
@@ -20,7 +21,7 @@ test "a briefing lists every forecast storm, and marks the map where it is" (see
     for storm in sky.storms {
       expect page.text().contains(describe_storm(storm))
       square = storm.anvil.center.square() else panic("off the map")
-      cell = page.lines[square.row + 2][3 + 3 * square.column..][..3]
+      cell = map_cell(page.lines[1..], square)
       expect cell.contains("{index + 1}") or game.crews.any(crew => crew.town.square() == square)
     }
   }
@@ -37,8 +38,6 @@ test "nobody has a record on the first day" {
     .has("  Model   0     0             0          -       -")
 }
 
-fn cell(map: [Text], square: Square) -> Str { map[square.row + 1][3 + 3 * square.column..][..3] }
-
 fn squares() -> List<Square> {
   List.filled_by(24 * 16, i => Square { column: i % 24, row: i / 24 })
 }
@@ -52,7 +51,7 @@ test "all summer, the main map marks the crews, the storms, and cloud where two 
   for game in players.afternoons(u32(each(1, 2, 3))) {
     map = briefing(game).lines[1..]
     for square in squares() {
-      shown = cell(map, square)
+      shown = map_cell(map, square)
       has_crew = game.crews.map(crew => crew.town.square() == square)
       calls =
         game.tonight().map(sky => sky.storms.any(storm => storm.anvil.center.square() == square))
@@ -79,8 +78,8 @@ test "all summer, a forecaster's map and words are of that forecaster's sky" {
       is_stormy =
         sky.storms.any(storm => is_over(storm.anvil, square, (storm.starts + storm.ends) / 2))
       has_cloud = sky.banks.any(bank => is_over(bank, square, 240))
-      expect cell(page.lines, square).has('#') == is_stormy
-      expect cell(page.lines, square).has(':') == (has_cloud and not is_stormy)
+      expect map_cell(page.lines, square).has('#') == is_stormy
+      expect map_cell(page.lines, square).has(':') == (has_cloud and not is_stormy)
     }
 
     words = page.lines[20..]
@@ -123,7 +122,7 @@ test "the map has nine regions" {
 
 test "all summer, the track records print each forecaster's own figures" {
   for game in players.afternoons(0)[1..] {
-    rows = track_records(game).lines.map(line => line.words().list().join(" "))
+    rows = track_records(game).lines.map(line => single_spaced(line))
     for forecaster in Forecaster.all {
       record = game.record(forecaster)
       way = record.correction() else continue

@@ -1,11 +1,11 @@
 import random
 import ./moon { Moon }
+import ./samples { dark }
 import ./summer
 import ./weather { Sprite, Storm }
 
 // Jasper is at I9, with open country to the east and hills to the west.
 const looking_east = Camera { town: :jasper, aim: Square { column: 15, row: 8 }, lens: :wide }
-const dark = Sky { storms: [], banks: [], moon: Moon { age: 0 } }
 
 fn from_jasper(east: Int, south: Int) -> Point {
   looking_east.place().moved(Offset { east, south })

@@ -2,6 +2,7 @@ import ./crew { Orders }
 import ./geometry { Point, Square }
 import ./night { Outcome, Pair }
 import ./players
+import ./reading { cells, flash_rows, map_cell }
 import ./weather { Flash }
 
 const carrot = Flash { minute: 130, place: Point { east: 100, south: 100 }, sprite: :carrot }
@@ -39,14 +40,13 @@ test "the log prints a line for each flash, with what each crew made of it" (
     lines = morning_log(game).lines
     expect (lines + last_night_map(game).lines).all(line => line.size <= 80)
 
-    rows = lines.filter(line => line.get(4) == ':' and line[2].is_digit())
+    rows = flash_rows(lines)
     expect rows.size == log.size
     for index, entry in log {
-      cells =
-        rows[index].split_text("  ").map(cell => cell.trim()).filter(cell => not cell.is_empty())
-      expect cells[0] == hours.clock(entry.flash.minute) and cells[1] == entry.flash.sprite.name
-      expect cells[3] == entry.outcomes[0].text() and cells[4] == entry.outcomes[1].text()
-      expect (cells.size == 6) == (entry.pair is not none)
+      row = cells(rows[index])
+      expect row[0] == hours.clock(entry.flash.minute) and row[1] == entry.flash.sprite.name
+      expect row[3] == entry.outcomes[0].text() and row[4] == entry.outcomes[1].text()
+      expect (row.size == 6) == (entry.pair is not none)
     }
   }
 }
@@ -76,10 +76,6 @@ test "the log's words name what really happened" {
   expect outcome.text() == words
 }
 
-fn table_cells(row: Str) -> List<Text> {
-  row.split_text("  ").map(cell => "{cell.trim()}").filter(cell => not cell.is_empty())
-}
-
 test "all summer, the log gives the night's real storms and flashes, and each crew's outcome" {
   seed = u32(each(0, 3, 4))
   nights = summer.make_weather(seed)
@@ -90,11 +86,11 @@ test "all summer, the log gives the night's real storms and flashes, and each cr
     expect lines.filter(line => line.starts_with("There was"))
       == nights[day].sky.storms.map(storm => "There was a {briefing.describe_storm(storm)}.")
 
-    rows = lines.filter(line => line.get(4) == ':' and line[2].is_digit())
+    rows = flash_rows(lines)
     expect rows.size == nights[day].flashes.size
     for index, flash in nights[day].flashes {
       entry = night.witness(afternoon.trips, flash, nights[day].sky)
-      expect table_cells(rows[index])[..5].join("|")
+      expect cells(rows[index])[..5].join("|")
         == "{hours.clock(flash.minute)}|{flash.sprite}|{flash.place.square()?.label() else "off map"}|{entry.outcomes[0].text()}|{entry.outcomes[1].text()}"
       if entry.pair is some(pair) { expect rows[index].contains("  {pair.degrees} deg, ") }
     }
@@ -109,7 +105,7 @@ test "all summer, the log gives the night's real storms and flashes, and each cr
 
     heading =
       "Time|Sprite|Over|Ada in {game.crews[0].town.title}|Ben in {game.crews[1].town.title}|Pair"
-    expect rows.is_empty() or lines.any(line => table_cells(line).join("|") == heading)
+    expect rows.is_empty() or lines.any(line => cells(line).join("|") == heading)
   }
 }
 
@@ -131,10 +127,10 @@ test "all summer, last night's map marks its flashes and the crews on its real s
         } else if nights[day].flashes.any(flash => flash.place.square() == square) {
           " * "
         } else {
-          sky[row + 1][3 + 3 * column..][..3]
+          map_cell(sky, square)
         }
 
-        expect shown[row + 1][3 + 3 * column..][..3] == expected
+        expect map_cell(shown, square) == expected
       }
     }
   }

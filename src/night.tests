@@ -1,12 +1,8 @@
 import ./atlas { Town }
 import ./crew { Crew, Hours, Orders }
 import ./geometry { Point, Square }
-import ./moon { Moon }
+import ./samples { dark, square }
 import ./weather { Sprite }
-
-const dark = Sky { storms: [], banks: [], moon: Moon { age: 0 } }
-
-fn square(label: Str) -> Square { Square.parse(label) else panic("no such square") }
 
 fn flash_over(label: Str, minute: Int = 180, sprite: Sprite = :carrot) -> Flash {
   Flash { minute, place: square(label).center(), sprite }

@@ -1,7 +1,7 @@
 import ./crew { Hours }
 import ./players
-
-fn square(label: Str) -> Square { Square.parse(label) else panic("no such square") }
+import ./reading { cells, single_spaced }
+import ./samples { square }
 
 fn ada_would(orders: Orders) -> Text {
   var game = Expedition(1)
@@ -59,7 +59,7 @@ test "chances give the commonest reason for a miss" {
 }
 
 test "scouting gives the range, the bearing, the drives and the hills" {
-  lines = scout(Expedition(1), square("o2")).lines.map(line => line.words().list().join(" "))
+  lines = scout(Expedition(1), square("o2")).lines.map(line => single_spaced(line))
   expect lines.any(line => line.starts_with("Kiowa 280 km 000 N 17 L, 1h53 17 L, 1h53"))
   expect lines.has("Elkhorn 379 km 072 E 62 L, 6h52 62 L, 6h52 hills")
   expect not lines.any(line => line.starts_with("Cutbank"))
@@ -69,10 +69,6 @@ test "scouting and plans fit the terminal" (seed: u16, target: Square, ada: Orde
   var game = Expedition(seed)
   game.give_orders([ada, ben]) catch _ {}
   expect (scout(game, target).lines + plan(game).lines).all(line => line.size <= 80)
-}
-
-fn cells(row: Str) -> List<Text> {
-  row.split_text("  ").map(cell => "{cell.trim()}").filter(cell => not cell.is_empty())
 }
 
 fn drive_words(driver: Crew, town: Town) -> Text {
