@@ -17,5 +17,8 @@ pub fn map_cell(map: [Text], square: Square) -> Str {
   map[square.row + 1][3 + 3 * square.column..][..3]
 }
 
+// Puts each crew's part of a plan on one line. It's wrapped to hang beside "Ada: " or "Ben: ".
+pub fn unwrapped(plan: Str) -> Text { plan.replace("\n     ", " ") }
+
 // Just the words, without the line breaks and padding between them.
 pub fn single_spaced(text: Str) -> Text { text.words().list().join(" ") }

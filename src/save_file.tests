@@ -1,12 +1,7 @@
 import system { FakeDisk }
+import ./typing { on_day }
 
 with Fs, Disk, FileInfo, FileControl = FakeDisk.new()
-
-fn on_day(day: Int) -> Session {
-  var session = Session(1)
-  for _ in 1..day { _ = session.respond("go") }
-  session
-}
 
 fn holding(session: Session) -> SaveFile {
   var file = open("july").0

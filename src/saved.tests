@@ -1,8 +1,4 @@
-fn after(lines: [Str]) -> Session {
-  var session = Session(1)
-  for line in lines { _ = session.respond(line) }
-  session
-}
+import ./typing { after_typing }
 
 test "a summer goes on from its save with the same replies" {
   var straight = Session(1), saved = encode(straight)
@@ -14,7 +10,7 @@ test "a summer goes on from its save with the same replies" {
 }
 
 test "a save that's cut short, added to or has a byte changed is refused" {
-  var saved = encode(after(["ada kiowa s7", "go", "ben otis"]))
+  var saved = encode(after_typing(["ada kiowa s7", "go", "ben otis"]))
   for at in 0..saved.size {
     expect decode(saved[..at]) is none
     saved[at] ^= 0x20

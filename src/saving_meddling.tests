@@ -7,7 +7,7 @@ import server/scenarios { read_file, read_file_bytes, run_command, write_file }
 import ./machine { finish, goodbye, refusal, same_summer, start_game, wait_for, with_game }
 import ./saved
 import ./session { Session }
-import ./typing { Line }
+import ./typing { SavingLine, on_day }
 
 const changed = "it can't be written: another file has been put in its place"
 
@@ -15,7 +15,7 @@ const changed = "it can't be written: another file has been put in its place"
 type Meddling = copy_onto(Contents) | move_onto(Contents) | touch | remove
 type Contents = same | first_day | other_summer | flipped(u16) | cut_short(u16) | longer | empty
 
-type Step = play(Line) | meddle(Meddling)
+type Step = play(SavingLine) | meddle(Meddling)
 type Steps = List<Step> where it.size <= 12
 
 // Returns what's in the file afterward. `ours` is what the game last saved.
@@ -39,7 +39,7 @@ fn Contents.bytes(self, ours: [u8]) -> List<u8> {
   match self {
     :same => copy ours
     :first_day => saved.encode(Session(1))
-    :other_summer => summer_on_day(2)
+    :other_summer => saved.encode(on_day(2, seed: 2))
     :flipped(from_end) => {
       at = ours.size - 1 - Int(from_end) % ours.size
       concat([ours[..at], [ours[at] ^ 1], ours[at + 1..]])
@@ -56,12 +56,6 @@ fn copy_onto_save(contents: [u8]) {
     .run_function(() => file_changes.create("july.summer", durable: false).add(contents))
 }
 
-fn summer_on_day(day: Int) -> List<u8> {
-  var session = Session(2)
-  for _ in 1..day { _ = session.respond("go") }
-  saved.encode(session)
-}
-
 fn stat_of_save() -> system.Stat? {
   scenarios.main_host().run_function(() => io.stat("july.summer"))
 }
@@ -69,7 +63,7 @@ fn stat_of_save() -> system.Stat? {
 test "what's copied onto the file during a game is left, and the order refused" with scenarios {
   with_game(() => {
     game = start_game()
-    other = if each(true, false) { summer_on_day(10) } else { copy "notes\n".bytes }
+    other = if each(true, false) { saved.encode(on_day(10, seed: 2)) } else { copy "notes\n".bytes }
     copy_onto_save(other)
     expect finish(game, "ada kiowa\n") == refusal(changed)
     expect read_file_bytes("july.summer") == other

@@ -1,7 +1,7 @@
 // A saved summer goes on, in a later sitting, just where it left off.
 import server/scenarios { read_file_bytes, run_command, write_file }
 import ./machine { new_summer, printed_before, same_summer, with_game }
-import ./typing { Line }
+import ./typing { SavingLine }
 
 // This holds what each sitting of the first test prints.
 const sittings: [u8] = embed "golden/sittings.txt"
@@ -10,7 +10,7 @@ const sittings: [u8] = embed "golden/sittings.txt"
 const before_undo: [u8] = embed "golden/before_undo.summer"
 
 // Fourteen nights would be needed to end the summer.
-type Lines = List<Line> where it.size <= 12
+type Lines = List<SavingLine> where it.size <= 12
 
 test "a summer is played in four sittings, and then shows only its ending" with scenarios {
   with_game(() => {

@@ -1,11 +1,8 @@
-fn reply(lines: [Str]) -> Text {
-  var session = Session(1), last = ""
-  for line in lines { last = session.respond(line).text().replace("\n     ", " ") }
-  last
-}
+import ./reading { unwrapped }
+import ./typing { PageLine, reply }
 
 test "orders add up, and both gives them to each crew" {
-  plan = reply(["ada kiowa", "ben otis long", "both s7 23-03"])
+  plan = unwrapped(reply(["ada kiowa", "ben otis long", "both s7 23-03"]))
   expect plan.contains(
     "Kiowa, arriving at 18:53, and watches S7 through the wide lens, 23:00-03:00"
   )
@@ -15,7 +12,8 @@ test "orders add up, and both gives them to each crew" {
 
 test "a watch can be ordered for the hours that a forecast gives" {
   expect reply([""]).contains("R6 (Garnet), 22:30-03:30")
-  expect reply(["ben otis r6 22:30-03:30"]).contains("through the wide lens, 22:30-03:30.")
+  expect unwrapped(reply(["ben otis r6 22:30-03:30"]))
+    .contains("through the wide lens, 22:30-03:30.")
 }
 
 test "a refused order says why, and changes nothing for either crew" {
@@ -68,24 +66,7 @@ test "studying and changing one's mind don't change the night" {
   expect reply(study[..] + ["ada kiowa s7", "ben otis s7", "go"]) == direct
 }
 
-table Line | text: Str {
-  go       | "go"
-  briefing | ""
-  model    | "map model"
-  last     | "map last"
-  log      | "log"
-  record   | "record"
-  scout    | "scout x16"
-  far      | "ada dunning p8 long"
-  near     | "ben jasper"
-  aim      | "both p8 22-04"
-  rest     | "both rest"
-  undo     | "undo"
-  rules    | "rules"
-  help     | "help"
-}
-
-type Lines = List<Line> where it.size <= 40
+type Lines = List<PageLine> where it.size <= 40
 
 test "every reply is plain lines that fit the terminal" (seed: u32, lines: Lines, noise: Text) {
   var session = Session(seed)

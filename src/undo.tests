@@ -1,17 +1,11 @@
 // Takes back orders, by the lines that a player types.
 import ./saved
 import ./session { Session }
+import ./typing { UndoLine, replies, reply }
 
 const no_order = "There's no order to take back."
 
 fn taken_back(plan: Str) -> Text { "Order taken back.\n\n{plan}" }
-
-fn replies(lines: [Str], seed: u32 = 1) -> List<Text> {
-  var session = Session(seed)
-  lines.map(line => session.respond(line).text())
-}
-
-fn reply(lines: [Str], seed: u32 = 1) -> Text { replies(lines, seed)[lines.size - 1] }
 
 test "there's nothing to take back at first, and undo takes no more words" {
   said = replies(["undo", "help", "undo last"])
@@ -66,34 +60,18 @@ test "a night that has passed can't be taken back, and nor can its orders" {
   expect said[4] == no_order and said[6..] == [taken_back(said[3]), no_order]
 }
 
-table Step | text: Str {
-  undo     | "undo"
-  capitals | "UNDO"
-  far      | "ada tipton p8 long"
-  farther  | "both alder"
-  near     | "ben jasper"
-  aim      | "both p8 22:15-04"
-  own_town | "both l12"
-  lens     | "ben long"
-  wide     | "both wide"
-  rest     | "both rest"
-  mistake  | "ada nowhere"
-  scout    | "scout k7"
-  go       | "go"
-}
-
-type Steps = List<Step> where it.size <= 40
+type Lines = List<UndoLine> where it.size <= 40
 
 // The model never types `undo`. It keeps a copy of the whole game from before each order.
-test "undo gives the game in which the order was never typed" (seed: u32, steps: Steps) {
+test "undo gives the game in which the order was never typed" (seed: u32, lines: Lines) {
   var played = Session(seed), model = Session(seed), copies = List<Session>()
-  for step in steps {
+  for line in lines {
     if played.is_over() { break }
-    said = played.respond(step.text).text()
-    if step is not :undo | :capitals {
+    said = played.respond(line.text).text()
+    if line is not :undo | :capitals {
       before = model
-      expect said == model.respond(step.text).text()
-      if step is :go {
+      expect said == model.respond(line.text).text()
+      if line is :go {
         copies.clear()
       } else if model.game.orders != before.game.orders {
         copies.push(before)
