@@ -19,10 +19,10 @@ pub fn briefing(game: Expedition) -> Page {
   page.say("[A] Ada, [B] Ben, (1) forecast storm, ::: likely cloud, nnn hills, ^^^ peaks", "   ")
   page.blank()
   for forecaster in Forecaster.all {
-    add_forecast(edit page, forecaster, game.tonight()[Int(forecaster)])
+    add_forecast(edit page, forecaster, forecaster.sky_in(game.tonight()))
   }
 
-  page.say(describe_moon(game.tonight()[0].moon), "Moon       ")
+  page.say(describe_moon(forecast.moon_in(game.tonight())), "Moon       ")
   if game.outlook() is some(sky) { page.say(describe_outlook(sky), "Tomorrow   ") }
   page.blank()
   add_status(edit page, game)
@@ -34,10 +34,10 @@ fn combined_chart(game: Expedition) -> Chart {
   forecasts = game.tonight()
   var chart = Chart(), numbers = Map<Square, List<Int>>()
   chart.shade(':', square => forecasts.count(sky => is_cloudy(sky, square)) >= 2)
-  for index, sky in forecasts {
-    for storm in sky.storms {
+  for forecaster in Forecaster.all {
+    for storm in forecaster.sky_in(forecasts).storms {
       if storm.anvil.center.square() is some(square) {
-        numbers.get_or_insert(square, []).push_unique(index + 1)
+        numbers.get_or_insert(square, []).push_unique(forecaster.number())
       }
     }
   }
@@ -70,7 +70,7 @@ pub fn sky_chart(sky: Sky) -> Chart {
 }
 
 pub fn forecast_map(game: Expedition, forecaster: Forecaster) -> Page {
-  sky = game.tonight()[Int(forecaster)]
+  sky = forecaster.sky_in(game.tonight())
   var chart = sky_chart(sky), page = Page {}
   chart.mark_crews(game.crews[0].town, game.crews[1].town)
   page.add_lines(chart.lines())
@@ -81,7 +81,7 @@ pub fn forecast_map(game: Expedition, forecaster: Forecaster) -> Page {
 }
 
 fn add_forecast(edit page: Page, forecaster: Forecaster, sky: Sky) {
-  label = "({Int(forecaster) + 1}) {forecaster.title}".pad_end(11)
+  label = "({forecaster.number()}) {forecaster.title}".pad_end(11)
   if sky.storms.is_empty() { page.say("no storms", label) }
   for index, storm in sky.storms {
     page.say(describe_storm(storm), if index == 0 { label } else { " ".repeat(label.size) })

@@ -68,7 +68,7 @@ pub fn parse(line: Str) -> Command {
 
 // Takes a name, or the number that the map shows.
 fn parse_forecaster(word: Str) -> Forecaster? {
-  Forecaster.from_name(word) else Forecaster.all.first_where(each => word == "{Int(each) + 1}")
+  Forecaster.from_name(word) else Forecaster.all.first_where(each => word == "{each.number()}")
 }
 
 // Each kind of word looks different, so they may come in any order.

@@ -127,7 +127,7 @@ pub fn Expedition.outlook(self) -> Sky? {
   claim (result is none) == (@mornings.size + 1 >= @forecasts.size)
   claim if result is some(sky) { sky == @forecasts[@mornings.size + 1][0] }
 
-  (try @forecasts.get(@day() + 1))[Int(Forecaster.bureau)]
+  Forecaster.bureau.sky_in(try @forecasts.get(@day() + 1))
 }
 
 pub fn Expedition.record(self, forecaster: Forecaster) -> Record {
@@ -141,7 +141,7 @@ fn track_record(forecaster: Forecaster, forecasts: [Forecasts], mornings: [Morni
   claim result.errors.size + result.surprises == mornings.sum(morning => morning.sky.storms.size)
 
   var record = Record {}
-  for day, morning in mornings { record.add(forecasts[day][Int(forecaster)], morning.sky) }
+  for day, morning in mornings { record.add(forecaster.sky_in(forecasts[day]), morning.sky) }
 
   record
 }

@@ -2,6 +2,7 @@
 import random { Rng }
 import ./geometry { Offset, Point }
 import ./hours
+import ./moon { Moon }
 import ./summer
 import ./weather { Cloud, Sky, Storm, Strength }
 
@@ -22,6 +23,9 @@ pub table Forecaster | title: Str | reputation: Str {
   model              | "Model"    | "errs the same way each time, and dreams up storms"
   hattie             | "Hattie"   | "knows clouds and a storm's strength, but is vague on where"
 }
+
+// The number that stands for a forecaster on the map, in scouting and in the `map` command.
+pub fn Forecaster.number(self) -> Int { Int(self) + 1 }
 
 fn faults(forecaster: Forecaster) -> Faults {
   match forecaster {
@@ -58,6 +62,11 @@ fn faults(forecaster: Forecaster) -> Faults {
 // One for each forecaster, in the order of their table.
 pub type Forecasts = [Sky; 3]
 
+pub fn Forecaster.sky_in(self, forecasts: Forecasts) -> read Sky { forecasts[Int(self)] }
+
+// Every forecaster is right about the moon, so any one of them will do.
+pub fn moon_in(forecasts: Forecasts) -> Moon { Forecaster.bureau.sky_in(forecasts).moon }
+
 pub fn forecast_summer(seed: u32, skies: [Sky]) -> List<Forecasts> {
   var rng = random.stream(seed, 1), all = List<Forecasts>()
   leans = Forecaster.all.map(forecaster => {
@@ -67,9 +76,9 @@ pub fn forecast_summer(seed: u32, skies: [Sky]) -> List<Forecasts> {
 
   for sky in skies {
     all.push([
-      forecast(edit rng, sky, faults(:bureau), leans[0]),
-      forecast(edit rng, sky, faults(:model), leans[1]),
-      forecast(edit rng, sky, faults(:hattie), leans[2]),
+      forecast(edit rng, sky, faults(:bureau), leans[Int(Forecaster.bureau)]),
+      forecast(edit rng, sky, faults(:model), leans[Int(Forecaster.model)]),
+      forecast(edit rng, sky, faults(:hattie), leans[Int(Forecaster.hattie)]),
     ])
   }
 

@@ -54,14 +54,16 @@ fn hazards(forecasts: Forecasts, town: Town, target: Square) -> List<Text> {
   if camera.is_behind_hills(town, way) { return ["hills"] }
 
   var found = List<Text>(), cloudy = List<Text>()
-  for index, sky in forecasts {
+  for forecaster in Forecaster.all {
+    sky = forecaster.sky_in(forecasts)
     if camera.is_behind_cloud(sky, here, target.center(), hours.halfway) {
-      cloudy.push("{index + 1}")
+      cloudy.push("{forecaster.number()}")
     }
   }
 
   if not cloudy.is_empty() { found.push("cloud ({cloudy.join(",")})") }
-  if forecasts[0].moon.glare(hours.halfway, way.compass()) >= notable_glare { found.push("moon") }
+  moon = forecast.moon_in(forecasts)
+  if moon.glare(hours.halfway, way.compass()) >= notable_glare { found.push("moon") }
   found
 }
 
@@ -103,7 +105,7 @@ fn describe_trip(game: Expedition, name: Name) -> Text {
 fn add_preview(edit page: Page, trips: [Itinerary; 2], forecasts: Forecasts) {
   var rows: List<List<Text>> = [["", "", "Ada", "Ben", "Pairs"]]
   for forecaster in Forecaster.all {
-    sky = forecasts[Int(forecaster)]
+    sky = forecaster.sky_in(forecasts)
     for storm in sky.storms {
       log = rehearse(trips, storm, sky)
       rows.push([

@@ -42,9 +42,9 @@ pub fn choose(style: Style, game: Expedition) -> [Orders; 2]? {
 }
 
 fn beliefs(style: Style, game: Expedition) -> List<Sky> {
-  if style != :careful { return [game.tonight()[0]] }
+  if style != :careful { return [Forecaster.bureau.sky_in(game.tonight())] }
   Forecaster.all.map(forecaster => {
-    var sky = game.tonight()[Int(forecaster)]
+    var sky = copy forecaster.sky_in(game.tonight())
     record = game.record(forecaster)
     if record.errors.size >= 3 and record.correction() is some(way) {
       for edit storm in sky.storms {
