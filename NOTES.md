@@ -61,7 +61,6 @@ moon, fuel, sleep, pairs and grants. These aren't there, or in SPEC.md or README
 - The angle of a pair is measured at the flash, to the nearest degree. Opposite sides count as wide.
 
 ### Leaving and going on
-- The end of the input is the same as `quit`, which never asks for confirmation.
 - The way to go on works as it's printed. A name that begins with `-` gets `./` before it. Then a
   name made only of a-z, A-Z, digits, `.`, `_`, `-` and `/` stays bare. Any other goes in single
   quotes, with each `'` in it written as `'\''`. Refusals don't quote FILE.
